@@ -2,11 +2,22 @@
 
 pub module
 
+import ./src/counts
+import ./src/design
+import ./src/rules
 import ./src/study
-
-pub type Setting = study.Setting
 
 pub type Order = study.Order
 pub type Feature = study.Feature
+pub type Setting = study.Setting
 pub type Study = study.Study
 pub type StudyError = study.StudyError
+
+pub type Alternative = rules.Alternative
+pub type Question = rules.Question
+pub type Version = design.Version
+pub type Design = design.Design
+pub type LevelCounts = counts.LevelCounts
+pub type PairCounts = counts.PairCounts
+pub type UnfairQuestion = design.UnfairQuestion
+pub type Fault = rules.Fault
