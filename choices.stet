@@ -4,6 +4,7 @@ pub module
 
 import ./src/counts
 import ./src/design
+import ./src/effects
 import ./src/rules
 import ./src/study
 
@@ -19,5 +20,7 @@ pub type Version = design.Version
 pub type Design = design.Design
 pub type LevelCounts = counts.LevelCounts
 pub type PairCounts = counts.PairCounts
+pub type Confound = effects.Confound
+pub type Effect = effects.Effect
 pub type UnfairQuestion = design.UnfairQuestion
 pub type Fault = rules.Fault

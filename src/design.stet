@@ -1,6 +1,7 @@
 // Questionnaires that have passed the rules, with a report on them.
 
 import ./counts { LevelCounts, PairCounts }
+import ./effects { Confound }
 import ./rules { Alternative, Fault, Question }
 import ./study { Study }
 
@@ -14,6 +15,8 @@ pub type Design {
   pub readonly level_counts: LevelCounts,
   // How many have both of two levels: `pair_counts[first][second][first_level][second_level]`.
   pub readonly pair_counts: PairCounts,
+  // The effects that the answers to all the versions together couldn't measure or tell apart.
+  pub readonly confounds: List<Confound>,
 }
   // Every question keeps the rules.
   claim are_all_fair(@study, @versions)
@@ -35,12 +38,14 @@ pub fn Design.review(study: Study, take versions: List<Version>) -> Design fails
   claim if succeeds { result.study == study and result.versions == old versions }
 
   check_questions(study, versions)
-  shown = versions.flat_map(version => version.flat_map(question => question))
+  questions = versions.flat_map(version => version)
+  shown = questions.flat_map(question => question)
   Design {
     study,
     versions,
     level_counts: counts.count_levels(study.features, shown),
     pair_counts: counts.count_pairs(study.features, shown),
+    confounds: effects.find_confounds(study.features, questions),
   }
 }
 
@@ -63,5 +68,5 @@ spec fn are_all_fair(study: Study, versions: [Version]) -> Bool {
 }
 
 spec fn all_alternatives(versions: [Version]) -> [Alternative] {
-  versions.flat_map(version => version.flat_map(question => question))
+  versions.flat_map(version => version).flat_map(question => question)
 }

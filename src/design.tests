@@ -18,6 +18,14 @@ test "with no questions, every count is 0" {
   expect design.pair_counts[0][1] == [[0], [0]]
 }
 
+test "effects are told apart by all the versions together" {
+  study = unordered([2, 2])
+  first: Version = [[[0, 0], [1, 1]]]
+  second: Version = [[[0, 1], [1, 0]]]
+  expect Design.review(study, [first]).confounds is [:entangled(_)]
+  expect Design.review(study, [first, second]).confounds.is_empty()
+}
+
 test "a question that breaks a rule is refused, with its position" {
   fair: Question = [[0, 1], [1, 0]]
   expect Design.review(ordered([2, 2]), [

@@ -8,6 +8,8 @@ pub data Feature { name: Text, levels: List<Text>, order: Order = :unordered }
 // One level of one feature, by their positions in the study.
 pub data Setting { feature: Size, level: Size }
 
+pub Setting is Ordered
+
 pub type Study {
   pub readonly features: List<Feature>,
   // No alternative may have all the settings of one of these.

@@ -1,0 +1,99 @@
+// Tracks what the answers to some questions could never reveal.
+//
+// Suppose that each level has a worth, and that people choose by an alternative's total. A choice
+// then only depends on the differences between the totals in its question. A blind spot is a way to
+// change the worths that changes none of those differences: a vector in their null space.
+
+import ./rules { Alternative }
+import ./study { Feature, Setting }
+
+// The arithmetic is modulo this prime, so nothing is rounded and no number grows. That can't hide a
+// blind spot, and could only invent one if a determinant were a multiple of the prime.
+const prime = (1 << 61) - 1
+
+type Residue = Int where 0 <= it < prime
+
+// A change to each level's worth, indexed by [feature][level].
+type Shift = List<List<Residue>>
+
+// Every blind spot is a mix of these. Each changes some level that none of the others does.
+pub type BlindSpots { shifts: List<Shift> }
+
+// With no questions, nothing is known. Worths are measured from one level of each feature, its
+// baseline, since adding the same amount to all of a feature's levels means nothing.
+pub fn BlindSpots.new(features: [Feature], baselines: [Int]) -> BlindSpots {
+  no_change: Shift = features.map(feature => List<Residue>.filled(feature.levels.size, 0))
+  var shifts = List<Shift>()
+  for at, feature in features {
+    for level in 0..feature.levels.size {
+      if level == baselines[at] { continue }
+      var shift = copy no_change
+      shift[at][level] = 1
+      shifts.push(shift)
+    }
+  }
+
+  BlindSpots { shifts }
+}
+
+// How many independent blind spots there are.
+pub fn BlindSpots.count(self) -> Int { @shifts.size }
+
+// Removes the blind spots that this question's answers would reveal.
+pub fn BlindSpots.ask(edit self, question: [Alternative]) {
+  for other in question[1..] { @compare(question[0], other) }
+}
+
+// One step of Gaussian elimination.
+fn BlindSpots.compare(edit self, first: [Int], second: [Int]) {
+  at = @shifts.find_where(shift => gap(shift, first, second) != 0) else return
+  revealed = @shifts.swap_remove(at)
+  revealed_gap = gap(revealed, first, second)
+
+  for edit shift in @shifts {
+    own_gap = gap(shift, first, second)
+    if own_gap == 0 { continue }
+
+    for feature, changes in revealed {
+      for level, change in changes {
+        edit own = shift[feature][level]
+        own = subtract(multiply(own, revealed_gap), multiply(change, own_gap))
+      }
+    }
+  }
+}
+
+// Whether the answers can show what one of these levels is worth against the other.
+pub fn BlindSpots.can_compare(self, feature: Int, first: Int, second: Int) -> Bool {
+  @shifts.all(shift => shift[feature][first] == shift[feature][second])
+}
+
+// For each independent blind spot, the levels whose worths it changes.
+pub fn BlindSpots.levels(self) -> List<List<Setting>> {
+  @shifts.map(shift => {
+    var settings = List<Setting>()
+    for feature, changes in shift {
+      for level, change in changes {
+        if change != 0 { settings.push(Setting { feature, level }) }
+      }
+    }
+
+    settings
+  })
+}
+
+// How much a shift changes the difference between two alternatives' totals.
+fn gap(shift: Shift, first: [Int], second: [Int]) -> Residue {
+  var total: Residue = 0
+  for feature, changes in shift {
+    total = subtract(total, subtract(changes[second[feature]], changes[first[feature]]))
+  }
+
+  total
+}
+
+fn subtract(a: Residue, b: Residue) -> Residue {
+  if a >= b { a - b } else { a - b + prime }
+}
+
+fn multiply(a: Residue, b: Residue) -> Residue { Int(i128(a) * i128(b) % prime) }

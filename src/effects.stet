@@ -1,0 +1,94 @@
+// Names the effects that the answers to some questions couldn't tell apart.
+
+import ./blind_spots { BlindSpots }
+import ./rules { Question }
+import ./study { Feature, Setting }
+
+// What a level is worth, against another level of its feature.
+pub data Effect { feature: Text, level: Text, baseline: Text }
+
+pub type Confound =
+  // The level never differs between a question's alternatives, perhaps because it's never shown.
+  | unmeasured(Effect)
+  // None of these can be measured by itself, since others among them could explain the same
+  // answers.
+  | entangled(List<Effect>)
+
+Effect is Shown {
+  fn text(self) -> Text { "{@feature} '{@level}' (against '{@baseline}')" }
+}
+
+Confound is Shown {
+  fn text(self) -> Text {
+    match self {
+      :unmeasured(effect) => "no question measures {effect}"
+      :entangled(effects) => "can't be told apart: {effects.map(each => "{each}").join(", ")}"
+    }
+  }
+}
+
+// Returns the confounds in the order of the study's features and levels.
+pub fn find_confounds(features: [Feature], questions: [Question]) -> List<Confound> {
+  first_look = blind_spots_of(features, List.filled(features.size, 0), questions)
+  if first_look.count() == 0 { return [] }
+
+  baselines =
+    List.filled_by(features.size, at => best_baseline(features, at, first_look, questions))
+  groups = merge_overlapping(blind_spots_of(features, baselines, questions).levels())
+  groups.map(group => {
+    effects = group.map(setting => effect_of(features, baselines, setting))
+    if effects is [effect] { Confound.unmeasured(effect) } else { Confound.entangled(effects) }
+  })
+}
+
+fn blind_spots_of(features: [Feature], baselines: [Int], questions: [Question]) -> BlindSpots {
+  var spots = BlindSpots.new(features, baselines)
+  for question in questions { spots.ask(question) }
+  spots
+}
+
+// If the baseline were itself the level in trouble, all the other levels would take the blame. So
+// it's the first one that the most levels can be compared with, and if possible one that's
+// measured.
+fn best_baseline(
+  features: [Feature],
+  feature: Int,
+  spots: BlindSpots,
+  questions: [Question],
+) -> Int {
+  levels = List.filled_by(features[feature].levels.size, level => level)
+  best = levels.find_min_by(level => {
+    peers = levels.count(other => spots.can_compare(feature, level, other))
+    (-peers, not questions.any(question => varies_in(question, feature, level)))
+  })
+
+  best else panic("a study's features all have levels")
+}
+
+fn varies_in(question: Question, feature: Int, level: Int) -> Bool {
+  0 < question.count(alternative => alternative[feature] == level) < question.size
+}
+
+// Joins the lists that share a setting, directly or through other lists, and sorts the result.
+fn merge_overlapping(lists: [List<Setting>]) -> List<List<Setting>> {
+  var groups = List<Set<Setting>>()
+  for settings in lists {
+    var merged = Set.of(settings)
+    for at in reverse 0..groups.size {
+      if groups[at].has_any(merged) { merged.add_all(groups.swap_remove(at)) }
+    }
+
+    groups.push(merged)
+  }
+
+  groups.map(group => group.keys().sorted()).sorted()
+}
+
+fn effect_of(features: [Feature], baselines: [Int], setting: Setting) -> Effect {
+  feature = features[setting.feature]
+  Effect {
+    feature: feature.name,
+    level: feature.levels[setting.level],
+    baseline: feature.levels[baselines[setting.feature]],
+  }
+}
