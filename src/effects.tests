@@ -1,3 +1,5 @@
+import big { Integer }
+import random
 import ./samples { unordered }
 
 fn report(level_counts: [Int], questions: [Question]) -> List<Text> {
@@ -45,4 +47,117 @@ test "separate confounds are named separately" {
 
 test "with no questions, nothing is measured, and a feature with one level has no effect" {
   expect report([1, 2], []) == ["no question measures b '1' (against '0')"]
+}
+
+// The rest compares the report with the ranks of a plain matrix, worked out in exact integers. It
+// has a column for each of some levels, and a row for each two alternatives that share a question.
+
+fn differences(questions: [Question], columns: [Setting]) -> List<List<Int>> {
+  var rows = List<List<Int>>()
+  for question in questions {
+    for at, first in question {
+      for second in question[..at] {
+        rows.push(columns.map(column => {
+          Int(first[column.feature] == column.level) - Int(second[column.feature] == column.level)
+        }))
+      }
+    }
+  }
+
+  rows
+}
+
+fn rank_of(matrix: [List<Int>]) -> Int {
+  var rows = matrix.map(row => row.map(n => Integer.from_int(n))), rank = 0
+  while rows.pop() is some(pivot) {
+    column = pivot.find_where(n => not n.is_zero()) else continue
+    rank += 1
+    rows = rows.map(row => {
+      List.filled_by(row.size, at => row[at].mul(pivot[column]).sub(pivot[at].mul(row[column])))
+    })
+  }
+
+  rank
+}
+
+fn settings_of(features: [Feature]) -> List<Setting> {
+  var settings = List<Setting>()
+  for feature, each_feature in features {
+    for level in 0..each_feature.levels.size { settings.push(Setting { feature, level }) }
+  }
+
+  settings
+}
+
+// Two levels can be compared if asking about them directly would add nothing new.
+fn is_measured(features: [Feature], questions: [Question], feature: Int, levels: [Int]) -> Bool {
+  direct: Question = levels.map(level => {
+    List.filled_by(features.size, at => if at == feature { level } else { 0 })
+  })
+
+  columns = settings_of(features)
+  rank_of(differences(questions, columns)) == rank_of(differences(questions + [direct], columns))
+}
+
+fn setting_named(features: [Feature], feature_name: Str, level_name: Str) -> Setting {
+  feature = features.find_where(each => each.name == feature_name) else panic("no such feature")
+  Setting { feature, level: features[feature].levels.find(level_name) else panic("no such level") }
+}
+
+fn effects_in(confound: Confound) -> List<Effect> {
+  match confound {
+    :unmeasured(effect) => [effect]
+    :entangled(effects) => effects
+  }
+}
+
+fn random_case(seed: Int) -> (List<Feature>, List<Question>) {
+  var rng = random.new(seed)
+  level_counts = List.filled_by(rng.between(1, 4), _ => rng.between(1, 3))
+  questions = List.filled_by(rng.between(0, 5), _ => {
+    List.filled_by(rng.between(2, 3), _ => level_counts.map(count => rng.below(count)))
+  })
+
+  (unordered(level_counts).features, questions)
+}
+
+test "an effect is named exactly when it can't be measured" (seed: Int) {
+  (features, questions) = random_case(seed)
+  named = find_confounds(features, questions).flat_map(effects_in)
+  for at, feature in features {
+    own = named.filter(effect => effect.feature == feature.name)
+    baseline = setting_named(features, feature.name, own.first()?.baseline else "0").level
+    expect own.all(effect => effect.baseline == feature.levels[baseline])
+    for level, name in feature.levels {
+      expect own.count(effect => effect.level == name)
+        == Int(not is_measured(features, questions, at, [level, baseline]))
+    }
+  }
+}
+
+test "effects are grouped exactly when they stand in for each other" (seed: Int) {
+  (features, questions) = random_case(seed)
+  confounds = find_confounds(features, questions)
+  groups = confounds.map(confound => {
+    effects_in(confound).map(effect => setting_named(features, effect.feature, effect.level))
+  })
+
+  // No group has anything to do with the others.
+  separately = groups.sum(group => rank_of(differences(questions, group)))
+  expect separately == rank_of(differences(questions, groups.flat_map(group => group)))
+
+  // And no group could be split in two that have nothing to do with each other.
+  for at, group in groups {
+    whole = rank_of(differences(questions, group))
+    expect (whole == 0) == (confounds[at] is :unmeasured(_))
+    for mask in 1..1 << (group.size - 1) {
+      var inside = List<Setting>(), outside = List<Setting>()
+      for bit, setting in group {
+        if ((mask >> bit) & 1) == 1 { inside.push(setting) } else { outside.push(setting) }
+      }
+
+      expect rank_of(differences(questions, inside)) + rank_of(differences(questions, outside))
+        > whole
+    }
+  }
 }
