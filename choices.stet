@@ -4,6 +4,7 @@ pub module
 
 import ./src/counts
 import ./src/design
+import ./src/drawing
 import ./src/effects
 import ./src/rules
 import ./src/study
@@ -24,3 +25,9 @@ pub type Confound = effects.Confound
 pub type Effect = effects.Effect
 pub type UnfairQuestion = design.UnfairQuestion
 pub type Fault = rules.Fault
+
+pub type Plan = drawing.Plan
+pub type DrawError = drawing.DrawError
+
+// Draws the questionnaires that the plan asks for.
+pub fn draw(study: Study, plan: Plan) -> Design fails DrawError { drawing.draw(study, plan) }

@@ -36,7 +36,7 @@ pub fn find_fault(study: Study, question: [Alternative]) -> Fault? {
   if question.size < 2 { return :too_few_alternatives }
   for at, alternative in question {
     if not has_levels(study.features, alternative) { return :wrong_levels(at) }
-    if study.forbidden.any(each => contains(alternative, each)) { return :forbidden(at) }
+    if is_forbidden(study, alternative) { return :forbidden(at) }
   }
 
   if find_clash(study.features, question) is some(fault) { return fault }
@@ -52,15 +52,29 @@ fn has_levels(features: [Feature], alternative: [Int]) -> Bool {
 }
 
 // The alternative may be unfinished, and then only the levels that it has so far count.
+pub fn is_forbidden(study: Study, alternative: [Int]) -> Bool {
+  study.forbidden.any(combination => contains(alternative, combination))
+}
+
 pub fn contains(alternative: [Int], combination: [Setting]) -> Bool {
   combination.all(setting => alternative.get(setting.feature) == setting.level)
+}
+
+// Whether a fair question could have both of these alternatives.
+pub fn can_share(study: Study, first: [Int], second: [Int]) -> Bool {
+  if not is_fully_ordered(study.features) { return first != second }
+  not outclasses(study.features, first, second) and not outclasses(study.features, second, first)
+}
+
+fn is_fully_ordered(features: [Feature]) -> Bool {
+  features.all(feature => feature.order != :unordered)
 }
 
 fn find_clash(features: [Feature], question: [Alternative]) -> Fault? {
   proved require every alternative in question { alternative.size == features.size }
   claim (result is none) == (has_no_repeat(question) and has_trade_offs(features, question))
 
-  is_ordered = features.all(feature => feature.order != :unordered)
+  is_ordered = is_fully_ordered(features)
   for i, first in question {
     for j, second in question {
       if i == j { continue }

@@ -1,5 +1,6 @@
 // Builds studies for the other tests.
 
+import random { Rng }
 import ./study { Feature, Order, Study }
 
 // The features are named a, b, c and so on, and their levels 0, 1, 2 and so on.
@@ -21,4 +22,19 @@ pub fn unordered(level_counts: [Int], forbidden: [List<(Text, Text)>] = []) -> S
 // The same, with the best level of each feature first.
 pub fn ordered(level_counts: [Int], forbidden: [List<(Text, Text)>] = []) -> Study {
   study_of(level_counts.map(count => (count, Order.best_first)), forbidden)
+}
+
+// A study that's small enough to search in full, and is often cramped or impossible.
+pub fn tiny_study(edit rng: Rng) -> Study {
+  orders = Order.all[rng.below(2)..]
+  shapes =
+    List.filled_by(rng.between(1, 3), _ => (rng.between(1, 3), orders[rng.below(orders.size)]))
+  features = study_of(shapes).features
+  forbidden = List.filled_by(rng.between(0, 3), _ => {
+    rng.sample(features, rng.between(1, 3)).map(feature => {
+      (feature.name, feature.levels[rng.below(feature.levels.size)])
+    })
+  })
+
+  Study.new(features, forbidden)
 }

@@ -1,0 +1,90 @@
+// Draws a whole design from a study and a plan.
+
+import random { Rng }
+import ./design { Design, Version }
+import ./exhaustive
+import ./rules { Question }
+import ./sampling
+import ./study { Study }
+
+pub data Plan {
+  versions: Int,
+  // In each version.
+  questions: Int,
+  // In each question.
+  alternatives: Int,
+  // The same study and plan always give the same design.
+  seed: Int,
+  // If chance turns up no fair question, how many steps to spend on trying them all.
+  search_limit: Int = 20_000_000,
+}
+
+pub type DrawError =
+  | too_small(field: Text, minimum: Int)
+  | all_forbidden
+  | no_fair_question(alternatives: Int)
+  // Unlike the two above, this leaves open whether the study is possible.
+  | gave_up(search_limit: Int)
+
+DrawError is Shown {
+  fn text(self) -> Text {
+    match self {
+      :too_small(field, minimum) => "the plan's '{field}' has to be at least {minimum}"
+      :all_forbidden => "every possible alternative has a forbidden combination"
+      :no_fair_question(alternatives) =>
+        "no {alternatives} alternatives make a fair question: show fewer, or allow more levels"
+      :gave_up(limit) =>
+        "found no fair question in {limit} steps: show fewer alternatives, or raise 'search_limit'"
+    }
+  }
+}
+
+pub fn draw(study: Study, plan: Plan) -> Design fails DrawError {
+  claim if succeeds { result.study == study and has_shape(result.versions, plan) }
+
+  check_plan(plan)
+  var rng = random.new(plan.seed)
+  spare = first_question(study, plan, edit rng)
+
+  var versions = List<Version>()
+  for _ in 0..plan.versions { versions.push(random_version(study, plan, spare, edit rng)) }
+
+  Design.review(study, versions) catch problem { panic("drew an unfair question: {problem}") }
+}
+
+fn check_plan(plan: Plan) fails DrawError {
+  if plan.versions < 1 { fail :too_small("versions", 1) }
+  if plan.questions < 1 { fail :too_small("questions", 1) }
+  if plan.alternatives < 2 { fail :too_small("alternatives", 2) }
+  if plan.search_limit < 0 { fail :too_small("search_limit", 0) }
+}
+
+fn first_question(study: Study, plan: Plan, edit rng: Rng) -> Question fails DrawError {
+  if sampling.random_question(study, plan.alternatives, edit rng) is some(question) {
+    return question
+  }
+
+  match exhaustive.search(study, plan.alternatives, plan.search_limit) {
+    :found(question) => question
+    :all_forbidden => fail :all_forbidden
+    :no_fair_question => fail :no_fair_question(plan.alternatives)
+    :out_of_steps => fail :gave_up(plan.search_limit)
+  }
+}
+
+// Where fair questions are so rare that a draw misses, the spare one stands in.
+fn random_version(study: Study, plan: Plan, spare: Question, edit rng: Rng) -> Version {
+  var version = List<Question>()
+  for _ in 0..plan.questions {
+    version.push(sampling.random_question(study, plan.alternatives, edit rng) else spare)
+  }
+
+  version
+}
+
+spec fn has_shape(versions: [Version], plan: Plan) -> Bool {
+  versions.size == plan.versions and every version in versions {
+    version.size == plan.questions
+      and every question in version { question.size == plan.alternatives }
+  }
+}

@@ -1,0 +1,67 @@
+import ./samples { ordered, study_of, unordered }
+
+const plan = Plan { versions: 3, questions: 6, alternatives: 3, seed: 1 }
+
+test "a design has the size that was asked for" {
+  design = draw(ordered([3, 4, 2], [[("a", "0"), ("b", "3")]]), plan)
+  expect design.versions.map(version => version.map(question => question.size))
+    == List.filled(3, List.filled(6, 3))
+}
+
+test "the seed decides the design, and its versions differ" {
+  study = unordered([3, 3, 4])
+  versions = draw(study, plan).versions
+  expect draw(study, plan).versions == versions
+  expect draw(study, Plan { ..plan, seed: 2 }).versions != versions
+  expect Set.of(versions).size == 3
+}
+
+test "a plan with too little in it is refused" {
+  study = unordered([3, 3])
+  expect draw(study, Plan { ..plan, versions: 0 }) fails :too_small("versions", 1)
+  expect draw(study, Plan { ..plan, questions: -1 }) fails :too_small("questions", 1)
+  expect draw(study, Plan { ..plan, alternatives: 1 }) fails :too_small("alternatives", 2)
+  expect draw(study, Plan { ..plan, search_limit: -1 }) fails :too_small("search_limit", 0)
+}
+
+test "a study with just one fair question gets that one" (seed: Int) {
+  for question in draw(ordered([3, 3]), Plan { ..plan, seed }).versions[0] {
+    expect question.sorted() == [[0, 2], [1, 1], [2, 0]]
+  }
+}
+
+test "two brands at several prices can fill three alternatives" {
+  design = draw(study_of([(2, :unordered), (4, :best_first)]), plan)
+  for question in design.versions.flat_map(version => version) {
+    expect Set.of(question.map(alternative => alternative[0])).size == 2
+  }
+}
+
+test "a question that chance misses is still found" {
+  unlucky = Plan { ..plan, seed: 255 }
+  expect draw(ordered([3, 3]), Plan { ..unlucky, search_limit: 0 }) fails :gave_up(0)
+  expect draw(ordered([3, 3]), unlucky) succeeds
+}
+
+test "an impossible study is refused, with the reason" {
+  expect draw(unordered([2, 2], [[("b", "0")], [("b", "1")]]), plan) fails :all_forbidden
+  expect draw(unordered([2]), plan) fails :no_fair_question(3)
+  expect draw(ordered([9]), plan) fails :no_fair_question(3)
+  expect draw(ordered([3, 3]), Plan { ..plan, alternatives: 4 }) fails :no_fair_question(4)
+  expect draw(unordered([2, 2]), Plan {
+    ..plan,
+    alternatives: Int.max_value(),
+  }) fails :no_fair_question(_)
+
+  // The cheapest would always be plainly best, since only one brand is allowed.
+  expect draw(
+    study_of([(2, :unordered), (4, :best_first)], [[("a", "0")]]),
+    plan,
+  ) fails :no_fair_question(3)
+}
+
+test "a search that's cut short doesn't call the study impossible" {
+  expect draw(ordered([3, 3]), Plan { ..plan, alternatives: 4, search_limit: 10 }) fails :gave_up(
+    10
+  )
+}

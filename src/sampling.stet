@@ -1,0 +1,51 @@
+// Draws fair questions at random, with no thought for balance.
+
+import random { Rng }
+import ./rules { Alternative, Question }
+import ./study { Study }
+
+// How many draws in a row may fail to lengthen a question before it's abandoned.
+const patience = 200
+
+// Returns none after a run of bad luck, which doesn't mean that there's no such question.
+pub fn random_question(study: Study, size: Int, edit rng: Rng) -> Question? {
+  claim if result is some(question) { question.size == size }
+
+  var question = List<Alternative>(), misses = 0
+  while misses < patience {
+    misses += 1
+    alternative = random_alternative(study, edit rng) else continue
+
+    // A newcomer may take one alternative's place. Otherwise an early one that's very good or very
+    // bad would shut out all the rest.
+    clashes = question.count(other => not rules.can_share(study, alternative, other))
+    if clashes > 1 { continue }
+    question.retain(other => rules.can_share(study, alternative, other))
+    question.push(alternative)
+
+    if question.size == size {
+      if rules.find_fault(study, question) is none { return question }
+      _ = question.swap_remove(rng.below(size))
+    } else if clashes == 0 {
+      misses = 0
+    }
+  }
+
+  none
+}
+
+// Returns none if the first features' levels leave a later feature with none that's allowed.
+fn random_alternative(study: Study, edit rng: Rng) -> Alternative? {
+  var alternative = List<Int>()
+  for at, feature in study.features {
+    var untried = List.filled_by(feature.levels.size, level => level)
+    loop {
+      if untried.is_empty() { return none }
+      alternative.push(untried.swap_remove(rng.below(untried.size)))
+      if not rules.is_forbidden(study, alternative) { break }
+      alternative.truncate(at)
+    }
+  }
+
+  alternative
+}
