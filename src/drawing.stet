@@ -2,10 +2,13 @@
 
 import random { Rng }
 import ./design { Design, Version }
+import ./draft { Draft }
 import ./exhaustive
 import ./rules { Question }
 import ./sampling
 import ./study { Study }
+import ./swaps
+import ./tally { Tally }
 
 pub data Plan {
   versions: Int,
@@ -15,6 +18,8 @@ pub data Plan {
   alternatives: Int,
   // The same study and plan always give the same design.
   seed: Int,
+  // How many swaps to try for each level that's shown. With 0, the questions aren't balanced.
+  effort: Int = 200,
   // If chance turns up no fair question, how many steps to spend on trying them all.
   search_limit: Int = 20_000_000,
 }
@@ -46,8 +51,15 @@ pub fn draw(study: Study, plan: Plan) -> Design fails DrawError {
   var rng = random.new(plan.seed)
   spare = first_question(study, plan, edit rng)
 
-  var versions = List<Version>()
-  for _ in 0..plan.versions { versions.push(random_version(study, plan, spare, edit rng)) }
+  // Each version makes up for what those before it showed too little of.
+  var versions = List<Version>(), earlier = Tally.new(study.features)
+  for _ in 0..plan.versions {
+    var draft = Draft.new(study.features, random_version(study, plan, spare, edit rng), earlier)
+    swaps.balance(study, edit draft, plan.effort, edit rng)
+    (version, overall) = draft.finish()
+    versions.push(version)
+    earlier = overall
+  }
 
   Design.review(study, versions) catch problem { panic("drew an unfair question: {problem}") }
 }
@@ -56,6 +68,7 @@ fn check_plan(plan: Plan) fails DrawError {
   if plan.versions < 1 { fail :too_small("versions", 1) }
   if plan.questions < 1 { fail :too_small("questions", 1) }
   if plan.alternatives < 2 { fail :too_small("alternatives", 2) }
+  if plan.effort < 0 { fail :too_small("effort", 0) }
   if plan.search_limit < 0 { fail :too_small("search_limit", 0) }
 }
 

@@ -2,6 +2,19 @@ import ./samples { ordered, study_of, unordered }
 
 const plan = Plan { versions: 3, questions: 6, alternatives: 3, seed: 1 }
 
+fn spread(counts: [Int]) -> Int {
+  (counts.max() else panic("empty")) - (counts.min() else panic("empty"))
+}
+
+fn widest_pair_spread(design: Design) -> Int {
+  var widest = 0
+  for first, tables in design.pair_counts {
+    for cross in tables[..first] { widest = max(widest, spread(cross.flat_map(row => row))) }
+  }
+
+  widest
+}
+
 test "a design has the size that was asked for" {
   design = draw(ordered([3, 4, 2], [[("a", "0"), ("b", "3")]]), plan)
   expect design.versions.map(version => version.map(question => question.size))
@@ -21,6 +34,7 @@ test "a plan with too little in it is refused" {
   expect draw(study, Plan { ..plan, versions: 0 }) fails :too_small("versions", 1)
   expect draw(study, Plan { ..plan, questions: -1 }) fails :too_small("questions", 1)
   expect draw(study, Plan { ..plan, alternatives: 1 }) fails :too_small("alternatives", 2)
+  expect draw(study, Plan { ..plan, effort: -1 }) fails :too_small("effort", 0)
   expect draw(study, Plan { ..plan, search_limit: -1 }) fails :too_small("search_limit", 0)
 }
 
@@ -64,4 +78,49 @@ test "a search that's cut short doesn't call the study impossible" {
   expect draw(ordered([3, 3]), Plan { ..plan, alternatives: 4, search_limit: 10 }) fails :gave_up(
     10
   )
+}
+
+test "levels are as even as they can be, in each version and in all together" {
+  study = study_of([(2, :best_first), (3, :worst_first), (4, :unordered), (5, :unordered)])
+  design = draw(study, Plan { ..plan, versions: 4, questions: 7 })
+  expect design.level_counts.all(counts => spread(counts) <= 1)
+  for version in design.versions {
+    expect Design.review(study, [version]).level_counts.all(counts => spread(counts) <= 1)
+  }
+}
+
+test "swaps even out the pairs" {
+  study = unordered([2, 3, 3, 4])
+  expect widest_pair_spread(draw(study, Plan { ..plan, effort: 0 })) >= 6
+  expect widest_pair_spread(draw(study, plan)) <= 2
+}
+
+test "seven yes-or-no features are perfectly balanced in eight questions" {
+  design = draw(unordered([2; 7]), Plan { ..plan, versions: 1, questions: 8, alternatives: 2 })
+  expect widest_pair_spread(design) == 0
+}
+
+test "a question doesn't repeat a level when there are enough to go around" {
+  for question in draw(unordered([3, 4, 5]), plan).versions.flat_map(version => version) {
+    for feature in 0..3 {
+      expect Set.of(question.map(levels => levels[feature])).size == 3
+    }
+  }
+}
+
+test "features that are tied together by forbidden combinations are balanced too" {
+  var forbidden = List<List<(Text, Text)>>()
+  for a in 0..3 {
+    for b in 0..3 {
+      if a != b { forbidden.push([("a", "{a}"), ("b", "{b}")]) }
+    }
+  }
+
+  design = draw(unordered([3, 3, 2], forbidden), plan)
+  expect design.pair_counts[0][1] == [[18, 0, 0], [0, 18, 0], [0, 0, 18]]
+}
+
+test "asking for more versions leaves the first ones as they were" {
+  study = ordered([3, 3, 2])
+  expect draw(study, plan).versions[..2] == draw(study, Plan { ..plan, versions: 2 }).versions
 }

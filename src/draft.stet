@@ -1,0 +1,81 @@
+// A version that's being improved. Changes can be tried, scored and taken back.
+
+import ./design { Version }
+import ./rules { Alternative }
+import ./study { Feature }
+import ./tally { Tally }
+
+// The place of one level in a version.
+pub data Cell { question: Int, alternative: Int, feature: Int }
+
+pub type Draft {
+  pub readonly questions: Version,
+  // Counts this version.
+  own: Tally,
+  // Counts this version and all the earlier ones.
+  overall: Tally,
+  // The cells changed since the last `keep` or `undo`, with the levels that they had.
+  pub readonly changes: List<(Cell, Int)> = [],
+  // How much those changes have raised the imbalance.
+  pub readonly rise: Int = 0,
+}
+
+pub fn Draft.new(features: [Feature], take questions: Version, take earlier: Tally) -> Draft {
+  var own = Tally.new(features), overall = earlier
+  for question in questions {
+    for alternative in question {
+      own.add(alternative)
+      overall.add(alternative)
+    }
+  }
+
+  Draft { questions, own, overall }
+}
+
+// Returns the version, and the tally for the next one to start from.
+pub fn Draft.finish(take self) -> (Version, Tally) { (@questions, @overall) }
+
+pub fn Draft.alternative_at(self, cell: Cell) -> read Alternative {
+  @questions[cell.question][cell.alternative]
+}
+
+pub fn Draft.level_at(self, cell: Cell) -> Int { @alternative_at(cell)[cell.feature] }
+
+pub fn Draft.set(edit self, cell: Cell, level: Int) {
+  was = @level_at(cell)
+  if level == was { return }
+  @changes.push((cell, was))
+  @rise += @write(cell, level)
+}
+
+pub fn Draft.keep(edit self) {
+  @changes.clear()
+  @rise = 0
+}
+
+pub fn Draft.undo(edit self) {
+  while @changes.pop() is some((cell, level)) { @rise += @write(cell, level) }
+}
+
+// Gives a cell a different level, and returns how much that raises the imbalance.
+fn Draft.write(edit self, cell: Cell, level: Int) -> Int {
+  edit question = @questions[cell.question]
+  was = question[cell.alternative][cell.feature]
+  overlap = tally.rise_in_squares(
+    question.count(alternative => alternative[cell.feature] == was),
+    question.count(alternative => alternative[cell.feature] == level),
+  )
+
+  edit alternative = question[cell.alternative]
+  rise = overlap_weight(alternative.size) * overlap
+    + @own.change(alternative, cell.feature, level)
+    + @overall.change(alternative, cell.feature, level)
+
+  alternative[cell.feature] = level
+  rise
+}
+
+// A choice says nothing about a feature that's the same in all its alternatives, so levels are
+// balanced within each question too. That has to hold its own against the pairs that a cell is in,
+// which are one for each other feature, in each of two tallies.
+fn overlap_weight(feature_count: Int) -> Int { 2 * (feature_count - 1) }
