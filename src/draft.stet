@@ -1,27 +1,36 @@
 // A version that's being improved. Changes can be tried, scored and taken back.
 
+import ./blemishes { Blemishes }
 import ./design { Version }
 import ./rules { Alternative }
-import ./study { Feature }
+import ./study { Study }
 import ./tally { Tally }
 
 // The place of one level in a version.
 pub data Cell { question: Int, alternative: Int, feature: Int }
 
+// How much worse some changes make a version. Blemishes count for more than any imbalance.
+pub data Cost { blemishes: Int = 0, imbalance: Int = 0 }
+
+pub Cost is Ordered
+
 pub type Draft {
+  pub readonly study: read Study,
   pub readonly questions: Version,
   // Counts this version.
   own: Tally,
   // Counts this version and all the earlier ones.
   overall: Tally,
+  // As of the last `keep`.
+  blemishes: Blemishes,
   // The cells changed since the last `keep` or `undo`, with the levels that they had.
-  pub readonly changes: List<(Cell, Int)> = [],
+  changes: List<(Cell, Int)> = [],
   // How much those changes have raised the imbalance.
-  pub readonly rise: Int = 0,
+  rise: Int = 0,
 }
 
-pub fn Draft.new(features: [Feature], take questions: Version, take earlier: Tally) -> Draft {
-  var own = Tally.new(features), overall = earlier
+pub fn Draft.new(study: read Study, take questions: Version, take earlier: Tally) -> Draft {
+  var own = Tally.new(study.features), overall = earlier
   for question in questions {
     for alternative in question {
       own.add(alternative)
@@ -29,7 +38,8 @@ pub fn Draft.new(features: [Feature], take questions: Version, take earlier: Tal
     }
   }
 
-  Draft { questions, own, overall }
+  blemishes = Blemishes.new(study.features, questions)
+  Draft { study, questions, own, overall, blemishes }
 }
 
 // Returns the version, and the tally for the next one to start from.
@@ -48,7 +58,30 @@ pub fn Draft.set(edit self, cell: Cell, level: Int) {
   @rise += @write(cell, level)
 }
 
+// The positions of the questions that have changed since the last `keep` or `undo`.
+pub fn Draft.changed_questions(self) -> List<Int> {
+  var changed = List<Int>()
+  for (cell, _) in @changes { changed.push_unique(cell.question) }
+  changed
+}
+
+// Returns what the changes cost, if that's within the limit and they leave every question fair.
+pub fn Draft.cost_within(edit self, limit: Cost) -> Cost? {
+  // Most changes can be turned down here, even supposing that they'd remove every blemish.
+  if (Cost { blemishes: -@blemishes.count, imbalance: @rise }) > limit { return none }
+
+  changed = @changed_questions()
+  blemishes = @blemishes.rise(@study.features, @questions, changed)
+  cost = Cost { blemishes, imbalance: @rise }
+  if cost <= limit and changed.all(at => rules.find_fault(@study, @questions[at]) is none) {
+    cost
+  } else {
+    none
+  }
+}
+
 pub fn Draft.keep(edit self) {
+  @blemishes.update(@study.features, @questions, @changed_questions())
   @changes.clear()
   @rise = 0
 }

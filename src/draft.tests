@@ -1,6 +1,7 @@
 import random
 import ./counts
 import ./samples { unordered }
+import ./study { Feature }
 
 fn sum_of_squares(row: [Int]) -> Int { row.sum(count => count * count) }
 
@@ -22,13 +23,14 @@ fn imbalance(features: [Feature], earlier: [Alternative], version: Version) -> I
 test "a draft scores its changes as a recount would, and can take them back" (seed: Int) {
   var rng = random.new(seed)
   sizes = [2, 3, 4]
-  features = unordered(sizes).features
+  study = unordered(sizes)
+  features = study.features
   earlier = List.filled_by(5, _ => sizes.map(size => rng.below(size)))
   var earlier_tally = Tally.new(features)
   for alternative in earlier { earlier_tally.add(alternative) }
 
   var kept = List.filled_by(2, _ => List.filled_by(3, _ => sizes.map(size => rng.below(size))))
-  var draft = Draft.new(features, kept, earlier_tally)
+  var draft = Draft.new(study, kept, earlier_tally)
   for _ in 0..20 {
     cell = Cell { question: rng.below(2), alternative: rng.below(3), feature: rng.below(3) }
     draft.set(cell, rng.below(sizes[cell.feature]))

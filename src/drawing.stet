@@ -54,8 +54,8 @@ pub fn draw(study: Study, plan: Plan) -> Design fails DrawError {
   // Each version makes up for what those before it showed too little of.
   var versions = List<Version>(), earlier = Tally.new(study.features)
   for _ in 0..plan.versions {
-    var draft = Draft.new(study.features, random_version(study, plan, spare, edit rng), earlier)
-    swaps.balance(study, edit draft, plan.effort, edit rng)
+    var draft = Draft.new(study, random_version(study, plan, spare, edit rng), earlier)
+    swaps.balance(edit draft, plan.effort, edit rng)
     (version, overall) = draft.finish()
     versions.push(version)
     earlier = overall

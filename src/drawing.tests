@@ -124,3 +124,25 @@ test "asking for more versions leaves the first ones as they were" {
   study = ordered([3, 3, 2])
   expect draw(study, plan).versions[..2] == draw(study, Plan { ..plan, versions: 2 }).versions
 }
+
+test "a version doesn't repeat a question while there are others to ask" {
+  // Two features of three ordered levels make just nine trade-offs.
+  for version in draw(ordered([3, 3]), Plan { ..plan, questions: 9, alternatives: 2 }).versions {
+    expect Set.of(version.map(question => question.sorted())).size == 9
+  }
+}
+
+test "with too few questions to go around, each is repeated as often as the others" {
+  version = draw(unordered([3]), Plan { ..plan, alternatives: 2 }).versions[0]
+  expect version.group_by(question => question.sorted()).values().map(same => same.size)
+    == [2, 2, 2]
+}
+
+test "where a feature has no order, an outclassed alternative is still avoided" {
+  study = study_of([(2, :unordered), (3, :best_first), (3, :best_first)])
+  for question in draw(study, plan).versions.flat_map(version => version) {
+    for a in question {
+      expect question.count(b => a[0] == b[0] and a[1] <= b[1] and a[2] <= b[2]) == 1
+    }
+  }
+}
