@@ -4,7 +4,7 @@
 // then only depends on the differences between the totals in its question. A blind spot is a way to
 // change the worths that changes none of those differences: a vector in their null space.
 
-import ./rules { Alternative }
+import ./rules { Question }
 import ./study { Feature, Setting }
 
 // The arithmetic is modulo this prime, so nothing is rounded and no number grows. That can't hide a
@@ -19,9 +19,14 @@ type Shift = List<List<Residue>>
 // Every blind spot is a mix of these. Each changes some level that none of the others does.
 pub type BlindSpots { shifts: List<Shift> }
 
-// With no questions, nothing is known. Worths are measured from one level of each feature, its
-// baseline, since adding the same amount to all of a feature's levels means nothing.
-pub fn BlindSpots.new(features: [Feature], baselines: [Int]) -> BlindSpots {
+// With no questions, nothing is known.
+pub fn BlindSpots.new(features: [Feature]) -> BlindSpots {
+  BlindSpots.with_baselines(features, List.filled(features.size, 0))
+}
+
+// Worths are measured from one level of each feature, its baseline, since adding the same amount to
+// all of a feature's levels means nothing.
+pub fn BlindSpots.with_baselines(features: [Feature], baselines: [Int]) -> BlindSpots {
   no_change: Shift = features.map(feature => List<Residue>.filled(feature.levels.size, 0))
   var shifts = List<Shift>()
   for at, feature in features {
@@ -39,9 +44,18 @@ pub fn BlindSpots.new(features: [Feature], baselines: [Int]) -> BlindSpots {
 // How many independent blind spots there are.
 pub fn BlindSpots.count(self) -> Int { @shifts.size }
 
-// Removes the blind spots that this question's answers would reveal.
-pub fn BlindSpots.ask(edit self, question: [Alternative]) {
-  for other in question[1..] { @compare(question[0], other) }
+// The blind spots that are left once these questions have been asked too.
+pub fn BlindSpots.after(take self, questions: [Question]) -> BlindSpots {
+  for question in questions {
+    for other in question[1..] { @compare(question[0], other) }
+  }
+
+  self
+}
+
+// Whether asking this question would leave fewer.
+pub fn BlindSpots.is_reduced_by(self, question: Question) -> Bool {
+  @shifts.any(shift => question[1..].any(other => gap(shift, question[0], other) != 0))
 }
 
 // One step of Gaussian elimination.

@@ -2,7 +2,7 @@
 
 import ./blemishes { Blemishes }
 import ./design { Version }
-import ./rules { Alternative }
+import ./rules { Alternative, Question }
 import ./study { Study }
 import ./tally { Tally }
 
@@ -45,6 +45,10 @@ pub fn Draft.new(study: read Study, take questions: Version, take earlier: Tally
 // Returns the version, and the tally for the next one to start from.
 pub fn Draft.finish(take self) -> (Version, Tally) { (@questions, @overall) }
 
+pub fn Draft.cell_count(self) -> Int {
+  @questions.sum(question => question.size) * @study.features.size
+}
+
 pub fn Draft.alternative_at(self, cell: Cell) -> read Alternative {
   @questions[cell.question][cell.alternative]
 }
@@ -56,6 +60,12 @@ pub fn Draft.set(edit self, cell: Cell, level: Int) {
   if level == was { return }
   @changes.push((cell, was))
   @rise += @write(cell, level)
+}
+
+pub fn Draft.set_question(edit self, question: Int, alternatives: Question) {
+  for alternative, levels in alternatives {
+    for feature, level in levels { @set(Cell { question, alternative, feature }, level) }
+  }
 }
 
 // The positions of the questions that have changed since the last `keep` or `undo`.

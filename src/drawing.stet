@@ -1,6 +1,7 @@
 // Draws a whole design from a study and a plan.
 
 import random { Rng }
+import ./blind_spots { BlindSpots }
 import ./design { Design, Version }
 import ./draft { Draft }
 import ./exhaustive
@@ -9,6 +10,7 @@ import ./sampling
 import ./study { Study }
 import ./swaps
 import ./tally { Tally }
+import ./untangling
 
 pub data Plan {
   versions: Int,
@@ -51,11 +53,13 @@ pub fn draw(study: Study, plan: Plan) -> Design fails DrawError {
   var rng = random.new(plan.seed)
   spare = first_question(study, plan, edit rng)
 
-  // Each version makes up for what those before it showed too little of.
-  var versions = List<Version>(), earlier = Tally.new(study.features)
+  // Each version makes up for what those before it showed too little of, or couldn't measure.
+  var versions = List<Version>()
+  var earlier = Tally.new(study.features), spots = BlindSpots.new(study.features)
   for _ in 0..plan.versions {
     var draft = Draft.new(study, random_version(study, plan, spare, edit rng), earlier)
     swaps.balance(edit draft, plan.effort, edit rng)
+    spots = untangling.untangle(edit draft, spots, plan.effort, edit rng)
     (version, overall) = draft.finish()
     versions.push(version)
     earlier = overall

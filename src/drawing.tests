@@ -146,3 +146,23 @@ test "where a feature has no order, an outclassed alternative is still avoided" 
     }
   }
 }
+
+test "balance doesn't confound two features that could be told apart" {
+  study = unordered([2, 2, 3, 3, 3, 3, 3], [[("a", "1"), ("b", "1")]])
+  for seed in 0..3 {
+    expect draw(study, Plan { versions: 1, questions: 12, alternatives: 2, seed }).confounds == []
+  }
+}
+
+test "just enough questions measure every effect, and one fewer is reported" (seed: Int) {
+  study = unordered([3, 3, 3])
+  enough = Plan { versions: 2, questions: 3, alternatives: 2, seed, effort: 10 }
+  expect draw(study, enough).confounds == []
+  expect draw(study, Plan { ..enough, versions: 1, questions: 5 }).confounds != []
+}
+
+test "effects that the forbidden combinations tie together are named" {
+  study = unordered([2, 3, 2], [[("a", "0"), ("c", "1")], [("a", "1"), ("c", "0")]])
+  expect draw(study, plan).confounds.map(confound => "{confound}")
+    == ["can't be told apart: a '1' (against '0'), c '1' (against '0')"]
+}

@@ -29,22 +29,16 @@ Confound is Shown {
 
 // Returns the confounds in the order of the study's features and levels.
 pub fn find_confounds(features: [Feature], questions: [Question]) -> List<Confound> {
-  first_look = blind_spots_of(features, List.filled(features.size, 0), questions)
+  first_look = BlindSpots.new(features).after(questions)
   if first_look.count() == 0 { return [] }
 
   baselines =
     List.filled_by(features.size, at => best_baseline(features, at, first_look, questions))
-  groups = merge_overlapping(blind_spots_of(features, baselines, questions).levels())
-  groups.map(group => {
+  spots = BlindSpots.with_baselines(features, baselines).after(questions)
+  merge_overlapping(spots.levels()).map(group => {
     effects = group.map(setting => effect_of(features, baselines, setting))
     if effects is [effect] { Confound.unmeasured(effect) } else { Confound.entangled(effects) }
   })
-}
-
-fn blind_spots_of(features: [Feature], baselines: [Int], questions: [Question]) -> BlindSpots {
-  var spots = BlindSpots.new(features, baselines)
-  for question in questions { spots.ask(question) }
-  spots
 }
 
 // If the baseline were itself the level in trouble, all the other levels would take the blame. So

@@ -8,9 +8,8 @@ import ./sampling
 // Tries `effort` swaps for each cell. A swap is kept if the questions stay fair and the version is
 // no worse, since a change that makes no difference often opens the way to one that does.
 pub fn balance(edit draft: Draft, effort: Int, edit rng: Rng) {
-  cell_count = draft.questions.sum(question => question.size) * draft.study.features.size
   for _ in 0..effort {
-    for _ in 0..cell_count {
+    for _ in 0..draft.cell_count() {
       try_swap(edit draft, edit rng)
       if draft.cost_within(Cost {}) is not none { draft.keep() } else { draft.undo() }
     }
@@ -18,7 +17,7 @@ pub fn balance(edit draft: Draft, effort: Int, edit rng: Rng) {
 }
 
 // Makes one random change, which the caller has to keep or undo.
-fn try_swap(edit draft: Draft, edit rng: Rng) {
+pub fn try_swap(edit draft: Draft, edit rng: Rng) {
   feature = rng.below(draft.study.features.size)
   cell = random_cell(draft, feature, edit rng)
   match rng.below(100) {
@@ -66,7 +65,5 @@ fn mend(edit draft: Draft, changed: Cell, edit rng: Rng) {
 fn redraw(edit draft: Draft, question: Int, edit rng: Rng) {
   fresh =
     sampling.random_question(draft.study, draft.questions[question].size, edit rng) else return
-  for alternative, levels in fresh {
-    for feature, level in levels { draft.set(Cell { question, alternative, feature }, level) }
-  }
+  draft.set_question(question, fresh)
 }
