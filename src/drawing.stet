@@ -61,7 +61,7 @@ pub fn draw(study: Study, plan: Plan) -> Design fails DrawError {
     swaps.balance(edit draft, plan.effort, edit rng)
     spots = untangling.untangle(edit draft, spots, plan.effort, edit rng)
     (version, overall) = draft.finish()
-    versions.push(version)
+    versions.push(shuffled(version, edit rng))
     earlier = overall
   }
 
@@ -96,6 +96,13 @@ fn random_version(study: Study, plan: Plan, spare: Question, edit rng: Rng) -> V
     version.push(sampling.random_question(study, plan.alternatives, edit rng) else spare)
   }
 
+  version
+}
+
+// People favor some positions, so no level should tend to come first.
+fn shuffled(take version: Version, edit rng: Rng) -> Version {
+  for edit question in version { rng.shuffle(edit question) }
+  rng.shuffle(edit version)
   version
 }
 

@@ -166,3 +166,11 @@ test "effects that the forbidden combinations tie together are named" {
   expect draw(study, plan).confounds.map(confound => "{confound}")
     == ["can't be told apart: a '1' (against '0'), c '1' (against '0')"]
 }
+
+test "no level tends to come first, even where one question has to be used again and again" {
+  study = ordered([6, 6])
+  design = draw(study, Plan { versions: 1, questions: 120, alternatives: 6, seed: 1, effort: 0 })
+  for level in 0..6 {
+    expect 8 <= design.versions[0].count(question => question[0][0] == level) <= 32
+  }
+}
