@@ -30,4 +30,11 @@ pub type Plan = drawing.Plan
 pub type DrawError = drawing.DrawError
 
 // Draws the questionnaires that the plan asks for.
-pub fn draw(study: Study, plan: Plan) -> Design fails DrawError { drawing.draw(study, plan) }
+pub fn draw(study: Study, plan: Plan) -> Design fails DrawError {
+  // The design is for this study, and has as many versions, questions and alternatives as planned.
+  claim if succeeds {
+    result.study == study and drawing.has_shape(result.versions, plan)
+  }
+
+  drawing.draw(study, plan)
+}

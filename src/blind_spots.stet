@@ -45,12 +45,13 @@ pub fn BlindSpots.with_baselines(features: [Feature], baselines: [Int]) -> Blind
 pub fn BlindSpots.count(self) -> Int { @shifts.size }
 
 // The blind spots that are left once these questions have been asked too.
-pub fn BlindSpots.after(take self, questions: [Question]) -> BlindSpots {
+pub fn BlindSpots.after(self, questions: [Question]) -> BlindSpots {
+  var left = copy self
   for question in questions {
-    for other in question[1..] { @compare(question[0], other) }
+    for other in question[1..] { left.compare(question[0], other) }
   }
 
-  self
+  left
 }
 
 // Whether asking this question would leave fewer.

@@ -61,6 +61,10 @@ fn check_questions(study: Study, versions: [Version]) fails UnfairQuestion {
   }
 }
 
+pub spec fn has_size(version: [Question], question_count: Int, question_size: Int) -> Bool {
+  version.size == question_count and every question in version { question.size == question_size }
+}
+
 spec fn are_all_fair(study: Study, versions: [Version]) -> Bool {
   every version in versions {
     every question in version { rules.is_fair(study, question) }

@@ -17,6 +17,8 @@ pub Cost is Ordered
 pub type Draft {
   pub readonly study: read Study,
   pub readonly questions: Version,
+  pub readonly question_count: Int,
+  pub readonly question_size: Int,
   // Counts this version.
   own: Tally,
   // Counts this version and all the earlier ones.
@@ -28,8 +30,15 @@ pub type Draft {
   // How much those changes have raised the imbalance.
   rise: Int = 0,
 }
+  // No change adds or removes a question or an alternative.
+  claim design.has_size(@questions, @question_count, @question_size)
 
 pub fn Draft.new(study: read Study, take questions: Version, take earlier: Tally) -> Draft {
+  proved require questions.size > 0
+  proved require every question in questions { question.size == questions[0].size }
+  claim result.question_count == old questions.size
+  claim result.question_size == old questions[0].size
+
   var own = Tally.new(study.features), overall = earlier
   for question in questions {
     for alternative in question {
@@ -39,15 +48,14 @@ pub fn Draft.new(study: read Study, take questions: Version, take earlier: Tally
   }
 
   blemishes = Blemishes.new(study.features, questions)
-  Draft { study, questions, own, overall, blemishes }
+  (question_count, question_size) = (questions.size, questions[0].size)
+  Draft { study, questions, question_count, question_size, own, overall, blemishes }
 }
 
 // Returns the version, and the tally for the next one to start from.
 pub fn Draft.finish(take self) -> (Version, Tally) { (@questions, @overall) }
 
-pub fn Draft.cell_count(self) -> Int {
-  @questions.sum(question => question.size) * @study.features.size
-}
+pub fn Draft.cell_count(self) -> Int { @question_count * @question_size * @study.features.size }
 
 pub fn Draft.alternative_at(self, cell: Cell) -> read Alternative {
   @questions[cell.question][cell.alternative]

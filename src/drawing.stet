@@ -77,6 +77,8 @@ fn check_plan(plan: Plan) fails DrawError {
 }
 
 fn first_question(study: Study, plan: Plan, edit rng: Rng) -> Question fails DrawError {
+  claim if succeeds { result.size == plan.alternatives }
+
   if sampling.random_question(study, plan.alternatives, edit rng) is some(question) {
     return question
   }
@@ -91,6 +93,9 @@ fn first_question(study: Study, plan: Plan, edit rng: Rng) -> Question fails Dra
 
 // Where fair questions are so rare that a draw misses, the spare one stands in.
 fn random_version(study: Study, plan: Plan, spare: Question, edit rng: Rng) -> Version {
+  proved require plan.questions >= 0 and spare.size == plan.alternatives
+  claim design.has_size(result, plan.questions, plan.alternatives)
+
   var version = List<Question>()
   for _ in 0..plan.questions {
     version.push(sampling.random_question(study, plan.alternatives, edit rng) else spare)
@@ -101,14 +106,19 @@ fn random_version(study: Study, plan: Plan, spare: Question, edit rng: Rng) -> V
 
 // People favor some positions, so no level should tend to come first.
 fn shuffled(take version: Version, edit rng: Rng) -> Version {
+  claim result.size == old version.size
+  claim every size: Int {
+    if (old version).all(question => question.size == size) {
+      every question in result { question.size == size }
+    }
+  }
+
   for edit question in version { rng.shuffle(edit question) }
   rng.shuffle(edit version)
   version
 }
 
-spec fn has_shape(versions: [Version], plan: Plan) -> Bool {
-  versions.size == plan.versions and every version in versions {
-    version.size == plan.questions
-      and every question in version { question.size == plan.alternatives }
-  }
+pub spec fn has_shape(versions: [Version], plan: Plan) -> Bool {
+  versions.size == plan.versions
+    and every version in versions { design.has_size(version, plan.questions, plan.alternatives) }
 }

@@ -27,7 +27,7 @@ pub fn try_swap(edit draft: Draft, edit rng: Rng) {
       mend(edit draft, cell, edit rng)
     }
     25..=49 => {
-      neighbor = Cell { ..cell, alternative: rng.below(draft.questions[cell.question].size) }
+      neighbor = Cell { ..cell, alternative: rng.below(draft.question_size) }
       exchange(edit draft, cell, neighbor, edit rng)
     }
     else => exchange(edit draft, cell, random_cell(draft, feature, edit rng), edit rng)
@@ -35,8 +35,8 @@ pub fn try_swap(edit draft: Draft, edit rng: Rng) {
 }
 
 fn random_cell(draft: Draft, feature: Int, edit rng: Rng) -> Cell {
-  question = rng.below(draft.questions.size)
-  Cell { question, alternative: rng.below(draft.questions[question].size), feature }
+  question = rng.below(draft.question_count)
+  Cell { question, alternative: rng.below(draft.question_size), feature }
 }
 
 fn exchange(edit draft: Draft, first: Cell, second: Cell, edit rng: Rng) {
@@ -63,7 +63,6 @@ fn mend(edit draft: Draft, changed: Cell, edit rng: Rng) {
 
 // In a cramped study, no small change leads from one fair question to another.
 fn redraw(edit draft: Draft, question: Int, edit rng: Rng) {
-  fresh =
-    sampling.random_question(draft.study, draft.questions[question].size, edit rng) else return
+  fresh = sampling.random_question(draft.study, draft.question_size, edit rng) else return
   draft.set_question(question, fresh)
 }

@@ -15,7 +15,7 @@ const max_effort = 10
 // `earlier` has the blind spots that the earlier versions left. Returns those that this one leaves.
 pub fn untangle(edit draft: Draft, earlier: BlindSpots, effort: Int, edit rng: Rng) -> BlindSpots {
   // Each alternative after a question's first can remove one blind spot at most.
-  fewest = max(0, earlier.count() - draft.questions.sum(question => question.size - 1))
+  fewest = max(0, earlier.count() - draft.question_count * (draft.question_size - 1))
   tries = min(effort, max_effort) * draft.cell_count()
 
   var spots = earlier.after(draft.questions)
