@@ -1,5 +1,5 @@
 import random
-import ./samples { tiny_study }
+import ./samples { tiny_inputs }
 
 fn every_alternative(study: Study) -> List<Alternative> {
   var alternatives: List<Alternative> = [[]]
@@ -20,7 +20,8 @@ fn can_fill(study: Study, question: Question, size: Int, rest: [Alternative]) ->
 
 test "a study is called impossible exactly when it has no fair question" (seed: Int) {
   var rng = random.new(seed)
-  study = tiny_study(edit rng)
+  (features, forbidden) = tiny_inputs(edit rng)
+  study = Study.new(features, forbidden)
   size = rng.between(2, 4)
   allowed =
     every_alternative(study).filter(alternative => not rules.is_forbidden(study, alternative))

@@ -24,8 +24,9 @@ pub fn ordered(level_counts: [Int], forbidden: [List<(Text, Text)>] = []) -> Stu
   study_of(level_counts.map(count => (count, Order.best_first)), forbidden)
 }
 
-// A study that's small enough to search in full, and is often cramped or impossible.
-pub fn tiny_study(edit rng: Rng) -> Study {
+// The features and forbidden combinations of a study that's small enough to search in full, and is
+// often cramped or impossible.
+pub fn tiny_inputs(edit rng: Rng) -> (List<Feature>, List<List<(Text, Text)>>) {
   orders = Order.all[rng.below(2)..]
   shapes =
     List.filled_by(rng.between(1, 3), _ => (rng.between(1, 3), orders[rng.below(orders.size)]))
@@ -36,5 +37,5 @@ pub fn tiny_study(edit rng: Rng) -> Study {
     })
   })
 
-  Study.new(features, forbidden)
+  (features, forbidden)
 }

@@ -1,0 +1,63 @@
+// Checks whole designs as a researcher would: by the names of the levels, and by counting.
+
+import random
+import ./src/samples { tiny_inputs }
+
+// An alternative as a respondent sees it: a (feature, level) for each feature.
+type Offer = List<(Text, Text)>
+
+fn offer_of(features: [Feature], alternative: Alternative) -> Offer {
+  List.filled_by(features.size, at => (features[at].name, features[at].levels[alternative[at]]))
+}
+
+fn has_advantage(features: [Feature], offer: Offer, other: Offer) -> Bool {
+  features.any(feature => {
+    ranking = if feature.order == :worst_first { feature.levels.reversed() } else { feature.levels }
+    own = ranking.find_where(level => offer.has((feature.name, level))) else panic("no level")
+    others = ranking.find_where(level => other.has((feature.name, level))) else panic("no level")
+    if feature.order == :unordered { own != others } else { own < others }
+  })
+}
+
+test "any design keeps the rules, and its counts match its questions" (seed: Int) {
+  var rng = random.new(seed)
+  (features, forbidden) = tiny_inputs(edit rng)
+  plan = Plan {
+    versions: rng.between(1, 2),
+    questions: rng.between(1, 4),
+    alternatives: rng.between(2, 4),
+    seed,
+    effort: rng.between(0, 5),
+  }
+
+  // The exhaustive search's own test checks that these two are only said of impossible studies.
+  drawn = draw(Study.new(features, forbidden), plan) catch e {
+    expect e is :all_forbidden | :no_fair_question(_)
+    return
+  }
+
+  var shown = List<Offer>()
+  for question in drawn.versions.flat_map(version => version) {
+    offers = question.map(alternative => offer_of(features, alternative))
+    shown.extend(offers)
+    expect Set.of(offers).size == plan.alternatives
+    for offer in offers {
+      expect not forbidden.any(combination => combination.all(level => offer.has(level)))
+      rivals = offers.count(other => has_advantage(features, other, offer))
+      expect rivals >= 1
+      if features.all(feature => feature.order != :unordered) { expect rivals == offers.size - 1 }
+    }
+  }
+
+  expect shown.size == plan.versions * plan.questions * plan.alternatives
+  for f, first in features {
+    for i, first_level in first.levels {
+      having = shown.filter(offer => offer.has((first.name, first_level)))
+      expect drawn.level_counts[f][i] == having.size
+      for g, second in features {
+        expect drawn.pair_counts[f][g][i]
+          == second.levels.map(level => having.count(offer => offer.has((second.name, level))))
+      }
+    }
+  }
+}
