@@ -62,6 +62,13 @@ pub fn Study.new(features: [Feature], forbidden: [List<(Text, Text)>] = []) -> S
   Study { features, forbidden: combinations }
 }
 
+// The names of an alternative's levels, in the order of the features.
+pub fn Study.level_names(self, alternative: [Int]) -> List<Text> {
+  require alternative.size == @features.size
+
+  List.filled_by(alternative.size, at => @features[at].levels[alternative[at]])
+}
+
 // Names have to be unique, or a forbidden combination could miss the level that was meant.
 fn check_features(features: [Feature]) fails StudyError {
   if features.is_empty() { fail :no_features }

@@ -11,6 +11,10 @@ test "a forbidden combination is found by its names, in any order" {
   expect study.forbidden == [[Setting { feature: 1, level: 2 }, Setting { feature: 0, level: 0 }]]
 }
 
+test "an alternative's levels have names" {
+  expect Study.new([rent(), area()]).level_names([1, 2]) == ["high", "center"]
+}
+
 test "features that are missing or ambiguous are refused" {
   expect Study.new([]) fails :no_features
   expect Study.new([rent(), area(), rent()]) fails :repeated_feature("rent")
