@@ -18,3 +18,22 @@
 5. If the answers couldn't tell some effects apart, I'm told which. I'm not warned about the others.
 6. I get as many versions, questions and alternatives as I asked for, or else I'm told why not. I'm
    never told that a study is impossible when it isn't.
+
+## Other rules
+- Levels and pairs are balanced within each version and over all of them, and a question repeats as
+  few levels as it can. Where forbidden combinations or orders set these at odds, they're traded off,
+  so the counts may be uneven.
+- Ahead of balance, a version avoids asking a question twice. Where some feature has no order, it
+  also avoids an alternative that one other beats on every feature. A small study may still get both.
+- Ahead of all those, a swap is made if it lets more effects be told apart. That's a search, so a
+  confound that's reported isn't always unavoidable.
+- Asking for more versions, with the same seed, leaves the first ones as they were.
+- The order of the questions, and of each one's alternatives, is random.
+- A plan needs at least one version, one question and two alternatives. With an `effort` of 0, the
+  questions keep the rules, but aren't improved.
+- An order ranks all of a feature's levels, with no ties. A feature may have just one level.
+- Names are compared exactly. A study is refused if it has no features, a feature with no levels, or
+  the same name for two features or for two of a feature's levels. So is a forbidden combination
+  that's empty, has an unknown name, or has two levels of one feature.
+- An effect is named against its feature's first level, unless more levels can be compared with
+  another one, or the first is never measured.

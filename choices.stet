@@ -1,4 +1,8 @@
 // Draws sets of made-up alternatives for preference studies.
+//
+// Describe the features with `Study.new`, and pass that to `draw` with a `Plan`. The `Design` that
+// it returns has the questions, their counts, and any effects that couldn't be told apart. To get
+// the same report on other questions, call `Design.review`.
 
 pub module
 
