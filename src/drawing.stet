@@ -12,6 +12,10 @@ import ./swaps
 import ./tally { Tally }
 import ./untangling
 
+// However low the `search_limit`, chance gets this many steps, which is plenty for a question that
+// a person could read.
+const min_chance_steps = 100_000
+
 pub data Plan {
   versions: Int,
   // In each version.
@@ -22,7 +26,8 @@ pub data Plan {
   seed: Int,
   // How many swaps to try for each level that's shown. With 0, the questions aren't balanced.
   effort: Int = 200,
-  // If chance turns up no fair question, how many steps to spend on trying them all.
+  // How many steps to spend on finding a first fair question by chance, and then on trying them
+  // all.
   search_limit: Int = 20_000_000,
 }
 
@@ -79,15 +84,19 @@ fn check_plan(plan: Plan) fails DrawError {
 fn first_question(study: Study, plan: Plan, edit rng: Rng) -> Question fails DrawError {
   claim if succeeds { result.size == plan.alternatives }
 
-  if sampling.random_question(study, plan.alternatives, edit rng) is some(question) {
+  chance_steps = max(plan.search_limit, min_chance_steps)
+  if sampling.random_question(study, plan.alternatives, edit rng, chance_steps) is some(question) {
     return question
   }
 
-  match exhaustive.search(study, plan.alternatives, plan.search_limit) {
+  finding = exhaustive.search(study, plan.alternatives, plan.search_limit) catch _ {
+    fail :gave_up(plan.search_limit)
+  }
+
+  match finding {
     :found(question) => question
     :all_forbidden => fail :all_forbidden
     :no_fair_question => fail :no_fair_question(plan.alternatives)
-    :out_of_steps => fail :gave_up(plan.search_limit)
   }
 }
 

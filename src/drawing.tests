@@ -80,6 +80,24 @@ test "a search that's cut short doesn't call the study impossible" {
   )
 }
 
+test "the search limit holds however many alternatives are asked for" {
+  study = each(unordered([4; 12]), ordered([4; 12]))
+  alternatives = each(100_000, Int.max_value())
+  expect draw(study, Plan { ..plan, alternatives, search_limit: 1000 }) fails :gave_up(1000)
+}
+
+test "the search limit holds where each large question is only found unfair at the end" {
+  // With just one brand, the cheapest is always plainly best.
+  study = study_of([(1, :unordered), (600, :best_first)])
+  expect draw(study, Plan { ..plan, alternatives: 300, search_limit: 100_000 }) fails :gave_up(_)
+}
+
+test "a study with plenty of fair questions needs no search" {
+  hasty = Plan { ..plan, alternatives: each(2, 12, 40), effort: 0 }
+  study = unordered([4; 5])
+  expect draw(study, Plan { ..hasty, search_limit: 0 }).versions == draw(study, hasty).versions
+}
+
 test "levels are as even as they can be, in each version and in all together" {
   study = study_of([(2, :best_first), (3, :worst_first), (4, :unordered), (5, :unordered)])
   design = draw(study, Plan { ..plan, versions: 4, questions: 7 })

@@ -1,20 +1,28 @@
 // Draws fair questions at random, with no thought for balance.
 
 import random { Rng }
+import ./budget { Budget }
 import ./rules { Alternative, Question }
 import ./study { Study }
 
 // How many draws in a row may fail to lengthen a question before it's abandoned.
 const patience = 200
 
-// Returns none after a run of bad luck, which doesn't mean that there's no such question.
-pub fn random_question(study: Study, size: Int, edit rng: Rng) -> Question? {
+// Returns none after a run of bad luck, or if comparing the alternatives takes too many steps.
+// Neither means that there's no such question.
+pub fn random_question(
+  study: Study,
+  size: Int,
+  edit rng: Rng,
+  step_limit: Int = Int.max_value(),
+) -> Question? {
   claim if result is some(question) { question.size == size }
 
-  var question = List<Alternative>(), misses = 0
+  var question = List<Alternative>(), misses = 0, budget = Budget.new(step_limit)
   while misses < patience {
     misses += 1
     alternative = random_alternative(study, edit rng) else continue
+    budget.spend_on_comparing(1, question.size) catch _ { return none }
 
     // A newcomer may take one alternative's place. Otherwise an early one that's very good or very
     // bad would shut out all the rest.
@@ -25,6 +33,7 @@ pub fn random_question(study: Study, size: Int, edit rng: Rng) -> Question? {
 
     if question.size == size {
       if rules.find_fault(study, question) is none { return question }
+      budget.spend_on_comparing(size, size) catch _ { return none }
       _ = question.swap_remove(rng.below(size))
     } else if clashes == 0 {
       misses = 0

@@ -1,0 +1,25 @@
+// Asks for questions that are far too large, and expects the default search limit to end each try
+// within seconds.
+
+import choices { Feature, Order, Plan, Study }
+
+fn feature(name: Str, level_count: Size, order: Order) -> Feature {
+  Feature { name, levels: List.filled_by(level_count, level => "{level}"), order }
+}
+
+fn check_gives_up(features: [Feature], alternatives: Int) {
+  start = Clock.monotonic()
+  plan = Plan { versions: 1, questions: 1, alternatives, seed: 1 }
+  _ = choices.draw(Study.new(features), plan) catch choices.DrawError(:gave_up(_)) {
+    if Clock.monotonic() - start > 60s { panic("too slow to give up on {alternatives}") }
+    return
+  }
+
+  panic("drew {alternatives} alternatives")
+}
+
+fn main() {
+  check_gives_up(List.filled_by(12, at => feature("{at}", 4, :unordered)), Int.max_value())
+  check_gives_up(List.filled_by(12, at => feature("{at}", 4, :best_first)), 1_000_000)
+  check_gives_up([feature("brand", 1, :unordered), feature("price", 100, :best_first)], 30)
+}
