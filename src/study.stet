@@ -15,6 +15,10 @@ pub type Study {
   // No alternative may have all the settings of one of these.
   pub readonly forbidden: List<List<Setting>>,
 }
+  claim are_valid_features(@features)
+  claim every combination in @forbidden {
+    every setting in combination { is_setting_of(@features, setting) }
+  }
 
 pub type StudyError =
   | no_features
@@ -46,6 +50,11 @@ StudyError is Shown {
 // Each forbidden combination is a list of (feature, level) names, of any length.
 pub fn Study.new(features: [Feature], forbidden: [List<(Text, Text)>] = []) -> Study
     fails StudyError {
+  // Every good study is accepted, and no other is.
+  claim succeeds
+    == (are_valid_features(features)
+      and every names in forbidden { is_valid_combination(features, names) })
+
   // The study has just the features and the forbidden combinations that it was given.
   claim if succeeds {
     result.features == features and result.forbidden.size == forbidden.size
@@ -71,6 +80,8 @@ pub fn Study.level_names(self, alternative: [Int]) -> List<Text> {
 
 // Names have to be unique, or a forbidden combination could miss the level that was meant.
 fn check_features(features: [Feature]) fails StudyError {
+  claim succeeds == are_valid_features(features)
+
   if features.is_empty() { fail :no_features }
   if first_repeat(features.map(feature => feature.name)) is some(name) {
     fail :repeated_feature(name)
@@ -83,8 +94,12 @@ fn check_features(features: [Feature]) fails StudyError {
 }
 
 fn first_repeat(names: [Text]) -> Text? {
+  claim (result is none) == names.all_distinct(name => name)
+
   var seen = Set<Text>()
-  for name in names {
+  for at, name in names {
+    invariant every each_name: Text { seen.has(each_name) == names[..at].has(each_name) }
+
     if seen.has(name) { return name }
     seen.add(name)
   }
@@ -93,6 +108,8 @@ fn first_repeat(names: [Text]) -> Text? {
 }
 
 fn find_combination(features: [Feature], names: [(Text, Text)]) -> List<Setting> fails StudyError {
+  proved require are_valid_features(features)
+  claim succeeds == is_valid_combination(features, names)
   claim if succeeds { is_named(features, result, names) }
 
   if names.is_empty() { fail :empty_combination }
@@ -113,6 +130,28 @@ fn find_combination(features: [Feature], names: [(Text, Text)]) -> List<Setting>
   }
 
   settings
+}
+
+// What makes a study good, for claims.
+
+spec fn are_valid_features(features: [Feature]) -> Bool {
+  features.size > 0
+    and features.all_distinct(feature => feature.name)
+    and every feature in features {
+      feature.levels.size > 0 and feature.levels.all_distinct(level => level)
+    }
+}
+
+// It names some levels that exist, and no two of them belong to one feature.
+spec fn is_valid_combination(features: [Feature], names: [(Text, Text)]) -> Bool {
+  names.size > 0 and every name in names {
+    (any feature in features { feature.name == name.0 and feature.levels.has(name.1) })
+      and every other in names { other.0 != name.0 or other.1 == name.1 }
+  }
+}
+
+pub spec fn is_setting_of(features: [Feature], setting: Setting) -> Bool {
+  setting.feature < features.size and setting.level < features[setting.feature].levels.size
 }
 
 // Whether these are the settings that the names refer to.
