@@ -40,5 +40,14 @@ pub fn draw(study: Study, plan: Plan) -> Design fails DrawError {
     result.study == study and drawing.has_shape(result.versions, plan)
   }
 
+  // A plan is only refused if it asks for too little.
+  claim (fails :too_small(_, _)) == not drawing.is_valid_plan(plan)
+
+  // A study is only called impossible if it is, and the reason that's given is the right one.
+  claim if fails :all_forbidden { not rules.has_allowed_alternative(study) }
+  claim if fails :no_fair_question(_) {
+    rules.has_allowed_alternative(study) and not rules.has_fair_question(study, plan.alternatives)
+  }
+
   drawing.draw(study, plan)
 }

@@ -53,6 +53,11 @@ DrawError is Shown {
 
 pub fn draw(study: Study, plan: Plan) -> Design fails DrawError {
   claim if succeeds { result.study == study and has_shape(result.versions, plan) }
+  claim (fails :too_small(_, _)) == not is_valid_plan(plan)
+  claim if fails :all_forbidden { not rules.has_allowed_alternative(study) }
+  claim if fails :no_fair_question(_) {
+    rules.has_allowed_alternative(study) and not rules.has_fair_question(study, plan.alternatives)
+  }
 
   check_plan(plan)
   var rng = random.new(plan.seed)
@@ -82,7 +87,13 @@ fn check_plan(plan: Plan) fails DrawError {
 }
 
 fn first_question(study: Study, plan: Plan, edit rng: Rng) -> Question fails DrawError {
+  proved require is_valid_plan(plan)
   claim if succeeds { result.size == plan.alternatives }
+  claim never fails :too_small(_, _)
+  claim if fails :all_forbidden { not rules.has_allowed_alternative(study) }
+  claim if fails :no_fair_question(_) {
+    rules.has_allowed_alternative(study) and not rules.has_fair_question(study, plan.alternatives)
+  }
 
   chance_steps = max(plan.search_limit, min_chance_steps)
   if sampling.random_question(study, plan.alternatives, edit rng, chance_steps) is some(question) {
@@ -125,6 +136,14 @@ fn shuffled(take version: Version, edit rng: Rng) -> Version {
   for edit question in version { rng.shuffle(edit question) }
   rng.shuffle(edit version)
   version
+}
+
+pub spec fn is_valid_plan(plan: Plan) -> Bool {
+  plan.versions >= 1
+    and plan.questions >= 1
+    and plan.alternatives >= 2
+    and plan.effort >= 0
+    and plan.search_limit >= 0
 }
 
 pub spec fn has_shape(versions: [Version], plan: Plan) -> Bool {

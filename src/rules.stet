@@ -62,6 +62,10 @@ pub fn contains(alternative: [Int], combination: [Setting]) -> Bool {
 
 // Whether a fair question could have both of these alternatives.
 pub fn can_share(study: Study, first: [Int], second: [Int]) -> Bool {
+  claim if first.size == study.features.size and second.size == study.features.size {
+    result == are_compatible(study.features, first, second)
+  }
+
   if not is_fully_ordered(study.features) { return first != second }
   not outclasses(study.features, first, second) and not outclasses(study.features, second, first)
 }
@@ -124,6 +128,27 @@ pub spec fn is_fair(study: Study, question: [Alternative]) -> Bool {
     and has_no_plainly_best(study.features, question)
 }
 
+// Whether any question of this size keeps the rules.
+pub spec fn has_fair_question(study: Study, size: Int) -> Bool {
+  any question: Question { question.size == size and is_fair(study, question) }
+}
+
+pub spec fn has_allowed_alternative(study: Study) -> Bool {
+  any alternative: Alternative { is_offer(study, alternative) }
+}
+
+// Whether the alternative may be shown at all.
+pub spec fn is_offer(study: Study, alternative: [Int]) -> Bool {
+  is_complete(study.features, alternative) and is_allowed(study, alternative)
+}
+
+// What the rules ask of each two alternatives in a question.
+pub spec fn are_compatible(features: [Feature], first: [Int], second: [Int]) -> Bool {
+  first != second
+    and ((any feature in features { feature.order == :unordered })
+      or not (is_as_good(features, first, second) or is_as_good(features, second, first)))
+}
+
 pub spec fn is_complete(features: [Feature], alternative: [Int]) -> Bool {
   alternative.size == features.size
     and every at, feature in features { 0 <= alternative[at] < feature.levels.size }
@@ -161,4 +186,13 @@ pub spec fn is_as_good(features: [Feature], first: [Int], second: [Int]) -> Bool
       or (feature.order == :best_first and first[at] < second[at])
       or (feature.order == :worst_first and first[at] > second[at])
   }
+}
+
+// A fair question is still fair with its alternatives in another order.
+pub proof fn order_keeps_fairness(study: Study, question: [Alternative], reordered: [Alternative]) {
+  require is_fair(study, question), reordered.size == question.size, has_no_repeat(reordered)
+  require every alternative in reordered { question.has(alternative) }
+  claim is_fair(study, reordered)
+
+  pigeonhole(reordered, alternative => alternative, question)
 }
