@@ -38,6 +38,14 @@ pub fn Design.review(study: Study, take versions: List<Version>) -> Design fails
   claim if succeeds { result.study == study and result.versions == old versions }
 
   check_questions(study, versions)
+  report(study, versions)
+}
+
+// Reports on questions that are already known to be fair.
+pub fn report(study: Study, take versions: List<Version>) -> Design {
+  proved require are_all_fair(study, versions)
+  claim result.study == study and result.versions == old versions
+
   questions = versions.flat_map(version => version)
   shown = questions.flat_map(question => question)
   Design {
@@ -65,10 +73,8 @@ pub spec fn has_size(version: [Question], question_count: Int, question_size: In
   version.size == question_count and every question in version { question.size == question_size }
 }
 
-spec fn are_all_fair(study: Study, versions: [Version]) -> Bool {
-  every version in versions {
-    every question in version { rules.is_fair(study, question) }
-  }
+pub spec fn are_all_fair(study: Study, versions: [Version]) -> Bool {
+  every version in versions { rules.are_fair(study, version) }
 }
 
 spec fn all_alternatives(versions: [Version]) -> [Alternative] {

@@ -67,6 +67,11 @@ pub fn draw(study: Study, plan: Plan) -> Design fails DrawError {
   var versions = List<Version>()
   var earlier = Tally.new(study.features), spots = BlindSpots.new(study.features)
   for _ in 0..plan.versions {
+    invariant design.are_all_fair(study, versions)
+    invariant every version in versions {
+      design.has_size(version, plan.questions, plan.alternatives)
+    }
+
     var draft = Draft.new(study, random_version(study, plan, spare, edit rng), earlier)
     swaps.balance(edit draft, plan.effort, edit rng)
     spots = untangling.untangle(edit draft, spots, plan.effort, edit rng)
@@ -75,7 +80,7 @@ pub fn draw(study: Study, plan: Plan) -> Design fails DrawError {
     earlier = overall
   }
 
-  Design.review(study, versions) catch problem { panic("drew an unfair question: {problem}") }
+  design.report(study, versions)
 }
 
 fn check_plan(plan: Plan) fails DrawError {
@@ -88,7 +93,10 @@ fn check_plan(plan: Plan) fails DrawError {
 
 fn first_question(study: Study, plan: Plan, edit rng: Rng) -> Question fails DrawError {
   proved require is_valid_plan(plan)
-  claim if succeeds { result.size == plan.alternatives }
+  claim if succeeds {
+    result.size == plan.alternatives and rules.is_fair(study, result)
+  }
+
   claim never fails :too_small(_, _)
   claim if fails :all_forbidden { not rules.has_allowed_alternative(study) }
   claim if fails :no_fair_question(_) {
@@ -113,8 +121,11 @@ fn first_question(study: Study, plan: Plan, edit rng: Rng) -> Question fails Dra
 
 // Where fair questions are so rare that a draw misses, the spare one stands in.
 fn random_version(study: Study, plan: Plan, spare: Question, edit rng: Rng) -> Version {
-  proved require plan.questions >= 0 and spare.size == plan.alternatives
+  proved require is_valid_plan(plan)
+    and spare.size == plan.alternatives
+    and rules.is_fair(study, spare)
   claim design.has_size(result, plan.questions, plan.alternatives)
+  claim rules.are_fair(study, result)
 
   var version = List<Question>()
   for _ in 0..plan.questions {
@@ -133,9 +144,25 @@ fn shuffled(take version: Version, edit rng: Rng) -> Version {
     }
   }
 
-  for edit question in version { rng.shuffle(edit question) }
+  claim every study: Study {
+    if rules.are_fair(study, old version) { rules.are_fair(study, result) }
+  }
+
+  for edit question in version { shuffle_question(edit question, edit rng) }
   rng.shuffle(edit version)
   version
+}
+
+fn shuffle_question(edit question: Question, edit rng: Rng) {
+  claim question.size == old question.size
+  claim every study: Study {
+    if rules.is_fair(study, old question) { rules.is_fair(study, question) }
+  } by {
+    permutation_distinct(question, old question, alternative => alternative)
+    rules.order_keeps_fairness(study, old question, question)
+  }
+
+  rng.shuffle(edit question)
 }
 
 pub spec fn is_valid_plan(plan: Plan) -> Bool {

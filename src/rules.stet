@@ -121,11 +121,15 @@ pub fn outclasses(features: [Feature], first: [Int], second: [Int]) -> Bool {
 
 pub spec fn is_fair(study: Study, question: [Alternative]) -> Bool {
   question.size >= 2
-    and (every alternative in question { is_complete(study.features, alternative) })
+    and are_complete(study.features, question)
     and (every alternative in question { is_allowed(study, alternative) })
     and has_no_repeat(question)
     and has_trade_offs(study.features, question)
     and has_no_plainly_best(study.features, question)
+}
+
+pub spec fn are_fair(study: Study, questions: [Question]) -> Bool {
+  every question in questions { is_fair(study, question) }
 }
 
 // Whether any question of this size keeps the rules.
@@ -147,6 +151,10 @@ pub spec fn are_compatible(features: [Feature], first: [Int], second: [Int]) -> 
   first != second
     and ((any feature in features { feature.order == :unordered })
       or not (is_as_good(features, first, second) or is_as_good(features, second, first)))
+}
+
+pub spec fn are_complete(features: [Feature], alternatives: [Alternative]) -> Bool {
+  every alternative in alternatives { is_complete(features, alternative) }
 }
 
 pub spec fn is_complete(features: [Feature], alternative: [Int]) -> Bool {

@@ -16,10 +16,15 @@ pub fn random_question(
   edit rng: Rng,
   step_limit: Int = Int.max_value(),
 ) -> Question? {
-  claim if result is some(question) { question.size == size }
+  proved require size >= 1
+  claim terminates
+  claim if result is some(question) { question.size == size and rules.is_fair(study, question) }
 
   var question = List<Alternative>(), misses = 0, budget = Budget.new(step_limit)
   while misses < patience {
+    decreases (size - question.size, patience - misses)
+    invariant question.size < size
+
     misses += 1
     alternative = random_alternative(study, edit rng) else continue
     budget.spend_on_comparing(1, question.size) catch _ { return none }

@@ -8,6 +8,9 @@ import ./sampling
 // Tries `effort` swaps for each cell. A swap is kept if the questions stay fair and the version is
 // no worse, since a change that makes no difference often opens the way to one that does.
 pub fn balance(edit draft: Draft, effort: Int, edit rng: Rng) {
+  proved require draft.is_settled()
+  claim draft.is_settled()
+
   for _ in 0..effort {
     for _ in 0..draft.cell_count() {
       try_swap(edit draft, edit rng)
@@ -40,6 +43,10 @@ fn random_cell(draft: Draft, feature: Int, edit rng: Rng) -> Cell {
 }
 
 fn exchange(edit draft: Draft, first: Cell, second: Cell, edit rng: Rng) {
+  proved require draft.has_cell(first)
+    and draft.has_cell(second)
+    and first.feature == second.feature
+
   first_level = draft.level_at(first)
   draft.set(first, draft.level_at(second))
   draft.set(second, first_level)
@@ -50,6 +57,8 @@ fn exchange(edit draft: Draft, first: Cell, second: Cell, edit rng: Rng) {
 // Forbidden combinations can tie features together, so that none can change alone. So if a cell's
 // new level completes one, this tries changing the other features in it.
 fn mend(edit draft: Draft, changed: Cell, edit rng: Rng) {
+  proved require draft.has_cell(changed)
+
   for _ in draft.study.features {
     broken = draft.study.forbidden.first_where(
       each => rules.contains(draft.alternative_at(changed), each)
@@ -63,6 +72,8 @@ fn mend(edit draft: Draft, changed: Cell, edit rng: Rng) {
 
 // In a cramped study, no small change leads from one fair question to another.
 fn redraw(edit draft: Draft, question: Int, edit rng: Rng) {
+  proved require 0 <= question < draft.question_count
+
   fresh = sampling.random_question(draft.study, draft.question_size, edit rng) else return
   draft.set_question(question, fresh)
 }

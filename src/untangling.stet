@@ -7,6 +7,7 @@ import random { Rng }
 import ./blind_spots { BlindSpots }
 import ./design { Version }
 import ./draft { Cost, Draft }
+import ./rules
 import ./swaps
 
 // Any swap that helps will do, so this needs less effort than balancing does.
@@ -14,6 +15,9 @@ const max_effort = 10
 
 // `earlier` has the blind spots that the earlier versions left. Returns those that this one leaves.
 pub fn untangle(edit draft: Draft, earlier: BlindSpots, effort: Int, edit rng: Rng) -> BlindSpots {
+  proved require draft.is_settled()
+  claim draft.is_settled()
+
   // Each alternative after a question's first can remove one blind spot at most.
   fewest = max(0, earlier.count() - draft.question_count * (draft.question_size - 1))
   tries = min(effort, max_effort) * draft.cell_count()
@@ -22,7 +26,12 @@ pub fn untangle(edit draft: Draft, earlier: BlindSpots, effort: Int, edit rng: R
   for _ in fewest..spots.count() {
     if spots.count() == fewest { break }
     better = cheapest_improvement(edit draft, earlier, spots, tries, edit rng) else break
-    for at, question in better { draft.set_question(at, question) }
+    for at, question in better {
+      invariant every done in 0..at { draft.questions[done] == better[done] }
+
+      draft.set_question(at, question)
+    }
+
     draft.keep()
     spots = earlier.after(draft.questions)
   }
@@ -39,6 +48,13 @@ fn cheapest_improvement(
   tries: Int,
   edit rng: Rng,
 ) -> Version? {
+  proved require draft.is_settled()
+  claim draft.is_settled()
+  claim if result is some(version) {
+    design.has_size(version, draft.question_count, draft.question_size)
+      and rules.are_fair(draft.study, version)
+  }
+
   var best: Version? = none
   var limit = Cost { blemishes: Int.max_value() }
   for _ in 0..tries {
