@@ -17,6 +17,8 @@ pub type Blemishes {
 }
 
 pub fn Blemishes.new(features: [Feature], questions: [Question]) -> Blemishes {
+  proved require rules.are_well_formed(features, questions)
+
   var blemishes = Blemishes {}
   for question in questions {
     mark = mark_of(features, question)
@@ -29,6 +31,8 @@ pub fn Blemishes.new(features: [Feature], questions: [Question]) -> Blemishes {
 
 // Takes note of what the questions at these positions have become.
 pub fn Blemishes.update(edit self, features: [Feature], questions: [Question], changed: [Int]) {
+  proved require rules.are_well_formed(features, questions)
+
   for at in changed { @replace_mark(at, mark_of(features, questions[at])) }
 }
 
@@ -39,6 +43,8 @@ pub fn Blemishes.rise(
   questions: [Question],
   changed: [Int],
 ) -> Int {
+  proved require rules.are_well_formed(features, questions)
+
   count_before = @count
   marks_before = changed.map(at => @marks[at])
   @update(features, questions, changed)
@@ -68,6 +74,8 @@ fn Blemishes.remove(edit self, mark: Mark) {
 // The fingerprint is a sum, so that it ignores the order of the alternatives. If two questions
 // shared one by chance, they'd just be kept out of the same version.
 fn mark_of(features: [Feature], question: [Alternative]) -> Mark {
+  proved require rules.are_complete(features, question)
+
   var fingerprint: u64 = 0, outclassed = 0
   for at, first in question {
     fingerprint = fingerprint +% hash(first)

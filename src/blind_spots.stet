@@ -17,16 +17,22 @@ type Residue = Int where 0 <= it < prime
 type Shift = List<List<Residue>>
 
 // Every blind spot is a mix of these. Each changes some level that none of the others does.
-pub type BlindSpots { shifts: List<Shift> }
+pub type BlindSpots { shifts: List<Shift>, pub readonly features: ProofOnly<List<Feature>> }
+  claim every shift in @shifts { is_shift_of(@features, shift) }
 
 // With no questions, nothing is known.
 pub fn BlindSpots.new(features: [Feature]) -> BlindSpots {
+  claim result.features == features
+
   BlindSpots.with_baselines(features, List.filled(features.size, 0))
 }
 
 // Worths are measured from one level of each feature, its baseline, since adding the same amount to
 // all of a feature's levels means nothing.
 pub fn BlindSpots.with_baselines(features: [Feature], baselines: [Int]) -> BlindSpots {
+  proved require baselines.size == features.size
+  claim result.features == features
+
   no_change: Shift = features.map(feature => List<Residue>.filled(feature.levels.size, 0))
   var shifts = List<Shift>()
   for at, feature in features {
@@ -38,7 +44,7 @@ pub fn BlindSpots.with_baselines(features: [Feature], baselines: [Int]) -> Blind
     }
   }
 
-  BlindSpots { shifts }
+  BlindSpots { shifts, features: proof_only(features) }
 }
 
 // How many independent blind spots there are.
@@ -46,6 +52,9 @@ pub fn BlindSpots.count(self) -> Int { @shifts.size }
 
 // The blind spots that are left once these questions have been asked too.
 pub fn BlindSpots.after(self, questions: [Question]) -> BlindSpots {
+  proved require rules.are_well_formed(@features, questions)
+  claim result.features == @features
+
   var left = copy self
   for question in questions {
     for other in question[1..] { left.compare(question[0], other) }
@@ -56,11 +65,15 @@ pub fn BlindSpots.after(self, questions: [Question]) -> BlindSpots {
 
 // Whether asking this question would leave fewer.
 pub fn BlindSpots.is_reduced_by(self, question: Question) -> Bool {
+  proved require question.size > 0 and rules.are_complete(@features, question)
+
   @shifts.any(shift => question[1..].any(other => gap(shift, question[0], other) != 0))
 }
 
 // One step of Gaussian elimination.
 fn BlindSpots.compare(edit self, first: [Int], second: [Int]) {
+  proved require rules.is_complete(@features, first) and rules.is_complete(@features, second)
+
   at = @shifts.find_where(shift => gap(shift, first, second) != 0) else return
   revealed = @shifts.swap_remove(at)
   revealed_gap = gap(revealed, first, second)
@@ -80,11 +93,19 @@ fn BlindSpots.compare(edit self, first: [Int], second: [Int]) {
 
 // Whether the answers can show what one of these levels is worth against the other.
 pub fn BlindSpots.can_compare(self, feature: Int, first: Int, second: Int) -> Bool {
+  proved require 0 <= feature < @features.size
+  proved require 0 <= first < @features[feature].levels.size
+    and 0 <= second < @features[feature].levels.size
+
   @shifts.all(shift => shift[feature][first] == shift[feature][second])
 }
 
 // For each independent blind spot, the levels whose worths it changes.
 pub fn BlindSpots.levels(self) -> List<List<Setting>> {
+  claim every settings in result {
+    every setting in settings { study.is_setting_of(@features, setting) }
+  }
+
   @shifts.map(shift => {
     var settings = List<Setting>()
     for feature, changes in shift {
@@ -99,6 +120,11 @@ pub fn BlindSpots.levels(self) -> List<List<Setting>> {
 
 // How much a shift changes the difference between two alternatives' totals.
 fn gap(shift: Shift, first: [Int], second: [Int]) -> Residue {
+  proved require first.size == shift.size and second.size == shift.size
+  proved require every at, changes in shift {
+    0 <= first[at] < changes.size and 0 <= second[at] < changes.size
+  }
+
   var total: Residue = 0
   for feature, changes in shift {
     total = subtract(total, subtract(changes[second[feature]], changes[first[feature]]))
@@ -112,3 +138,8 @@ fn subtract(a: Residue, b: Residue) -> Residue {
 }
 
 fn multiply(a: Residue, b: Residue) -> Residue { Int(i128(a) * i128(b) % prime) }
+
+spec fn is_shift_of(features: [Feature], shift: Shift) -> Bool {
+  shift.size == features.size
+    and every at, changes in shift { changes.size == features[at].levels.size }
+}

@@ -10,12 +10,14 @@ pub type LevelCounts = List<List<Int>>
 pub type PairCounts = List<List<List<List<Int>>>>
 
 pub fn count_levels(features: [Feature], shown: [Alternative]) -> LevelCounts {
+  proved require rules.are_complete(features, shown)
   claim are_level_counts(result, features, shown)
 
   List.filled_by(features.size, feature => tabulate(features, shown, feature))
 }
 
 pub fn count_pairs(features: [Feature], shown: [Alternative]) -> PairCounts {
+  proved require rules.are_complete(features, shown)
   claim are_pair_counts(result, features, shown)
 
   List.filled_by(features.size, first => {
@@ -25,6 +27,7 @@ pub fn count_pairs(features: [Feature], shown: [Alternative]) -> PairCounts {
 
 fn tabulate(features: [Feature], shown: [Alternative], feature: Int) -> List<Int> {
   require 0 <= feature < features.size
+  proved require rules.are_complete(features, shown)
   claim result.size == features[feature].levels.size
   claim every level, count in result { count == times_shown(shown, feature, level) }
 
@@ -40,6 +43,7 @@ fn cross_tabulate(
   second: Int,
 ) -> List<List<Int>> {
   require 0 <= first < features.size and 0 <= second < features.size
+  proved require rules.are_complete(features, shown)
   claim is_cross_table(result, features, shown, first, second)
 
   var counts =

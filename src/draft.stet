@@ -34,7 +34,7 @@ pub type Draft {
   claim design.has_size(@questions, @question_count, @question_size)
   claim @question_count >= 1 and @question_size >= 2
   // A change may break any rule but this one.
-  claim every question in @questions { rules.are_complete(@study.features, question) }
+  claim rules.are_well_formed(@study.features, @questions)
   claim every (cell, level) in @changes { @can_hold(cell, level) }
   // Taking back the changes always leads to fair questions.
   claim rules.are_fair(@study, undone(@questions, @changes))

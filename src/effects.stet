@@ -29,6 +29,8 @@ Confound is Shown {
 
 // Returns the confounds in the order of the study's features and levels.
 pub fn find_confounds(features: [Feature], questions: [Question]) -> List<Confound> {
+  proved require study.are_valid_features(features) and rules.are_well_formed(features, questions)
+
   first_look = BlindSpots.new(features).after(questions)
   if first_look.count() == 0 { return [] }
 
@@ -50,25 +52,46 @@ fn best_baseline(
   spots: BlindSpots,
   questions: [Question],
 ) -> Int {
+  proved require 0 <= feature < features.size and features[feature].levels.size > 0
+  proved require spots.features == features and rules.are_well_formed(features, questions)
+  claim 0 <= result < features[feature].levels.size
+
   levels = List.filled_by(features[feature].levels.size, level => level)
   best = levels.find_min_by(level => {
     peers = levels.count(other => spots.can_compare(feature, level, other))
     (-peers, not questions.any(question => varies_in(question, feature, level)))
   })
 
-  best else panic("a study's features all have levels")
+  best else never
 }
 
 fn varies_in(question: Question, feature: Int, level: Int) -> Bool {
+  proved require every alternative in question { 0 <= feature < alternative.size }
+
   0 < question.count(alternative => alternative[feature] == level) < question.size
 }
 
 // Joins the lists that share a setting, directly or through other lists, and sorts the result.
 fn merge_overlapping(lists: [List<Setting>]) -> List<List<Setting>> {
+  claim every group in result {
+    every setting in group { is_listed(lists, setting) }
+  }
+
   var groups = List<Set<Setting>>()
   for settings in lists {
+    invariant every group in groups {
+      every setting in group { is_listed(lists, setting) }
+    }
+
     var merged = Set.of(settings)
     for at in reverse 0..groups.size {
+      invariant at <= groups.size
+      invariant every group in groups {
+        every setting in group { is_listed(lists, setting) }
+      }
+
+      invariant every setting in merged { is_listed(lists, setting) }
+
       if groups[at].has_any(merged) { merged.add_all(groups.swap_remove(at)) }
     }
 
@@ -79,10 +102,16 @@ fn merge_overlapping(lists: [List<Setting>]) -> List<List<Setting>> {
 }
 
 fn effect_of(features: [Feature], baselines: [Int], setting: Setting) -> Effect {
+  proved require study.is_setting_of(features, setting) and rules.is_complete(features, baselines)
+
   feature = features[setting.feature]
   Effect {
     feature: feature.name,
     level: feature.levels[setting.level],
     baseline: feature.levels[baselines[setting.feature]],
   }
+}
+
+spec fn is_listed(lists: [List<Setting>], setting: Setting) -> Bool {
+  any list in lists { list.has(setting) }
 }

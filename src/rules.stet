@@ -62,9 +62,8 @@ pub fn contains(alternative: [Int], combination: [Setting]) -> Bool {
 
 // Whether a fair question could have both of these alternatives.
 pub fn can_share(study: Study, first: [Int], second: [Int]) -> Bool {
-  claim if first.size == study.features.size and second.size == study.features.size {
-    result == are_compatible(study.features, first, second)
-  }
+  proved require first.size == study.features.size and second.size == study.features.size
+  claim result == are_compatible(study.features, first, second)
 
   if not is_fully_ordered(study.features) { return first != second }
   not outclasses(study.features, first, second) and not outclasses(study.features, second, first)
@@ -100,9 +99,8 @@ fn find_plainly_best(features: [Feature], question: [Alternative]) -> Int? {
 // Whether `first` is at least as good as `second` on every feature. Where a feature has no order,
 // tastes differ, so only the same level is sure to be as good.
 pub fn outclasses(features: [Feature], first: [Int], second: [Int]) -> Bool {
-  claim if first.size == features.size and second.size == features.size {
-    result == is_as_good(features, first, second)
-  }
+  proved require first.size == features.size and second.size == features.size
+  claim result == is_as_good(features, first, second)
 
   for at, feature in features {
     is_worse = match feature.order {
@@ -151,6 +149,11 @@ pub spec fn are_compatible(features: [Feature], first: [Int], second: [Int]) -> 
   first != second
     and ((any feature in features { feature.order == :unordered })
       or not (is_as_good(features, first, second) or is_as_good(features, second, first)))
+}
+
+// Whether these can be counted and compared, even if they aren't fair.
+pub spec fn are_well_formed(features: [Feature], questions: [Question]) -> Bool {
+  every question in questions { question.size > 0 and are_complete(features, question) }
 }
 
 pub spec fn are_complete(features: [Feature], alternatives: [Alternative]) -> Bool {

@@ -24,6 +24,7 @@ pub fn random_question(
   while misses < patience {
     decreases (size - question.size, patience - misses)
     invariant question.size < size
+    invariant rules.are_complete(study.features, question)
 
     misses += 1
     alternative = random_alternative(study, edit rng) else continue
@@ -31,16 +32,16 @@ pub fn random_question(
 
     // A newcomer may take one alternative's place. Otherwise an early one that's very good or very
     // bad would shut out all the rest.
-    clashes = question.count(other => not rules.can_share(study, alternative, other))
-    if clashes > 1 { continue }
-    question.retain(other => rules.can_share(study, alternative, other))
+    if question.count(other => not rules.can_share(study, alternative, other)) > 1 { continue }
+    clash = question.find_where(other => not rules.can_share(study, alternative, other))
+    if clash is some(at) { _ = question.remove(at) }
     question.push(alternative)
 
     if question.size == size {
       if rules.find_fault(study, question) is none { return question }
       budget.spend_on_comparing(size, size) catch _ { return none }
       _ = question.swap_remove(rng.below(size))
-    } else if clashes == 0 {
+    } else if clash is none {
       misses = 0
     }
   }
@@ -50,6 +51,8 @@ pub fn random_question(
 
 // Returns none if the first features' levels leave a later feature with none that's allowed.
 fn random_alternative(study: Study, edit rng: Rng) -> Alternative? {
+  claim if result is some(drawn) { rules.is_complete(study.features, drawn) }
+
   var alternative = List<Int>()
   for at, feature in study.features {
     var untried = List.filled_by(feature.levels.size, level => level)

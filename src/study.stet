@@ -74,6 +74,9 @@ pub fn Study.new(features: [Feature], forbidden: [List<(Text, Text)>] = []) -> S
 // The names of an alternative's levels, in the order of the features.
 pub fn Study.level_names(self, alternative: [Int]) -> List<Text> {
   require alternative.size == @features.size
+  require every at, level in alternative { 0 <= level < @features[at].levels.size }
+  claim result.size == alternative.size
+  claim every at, level in alternative { result[at] == @features[at].levels[level] }
 
   List.filled_by(alternative.size, at => @features[at].levels[alternative[at]])
 }
@@ -134,7 +137,7 @@ fn find_combination(features: [Feature], names: [(Text, Text)]) -> List<Setting>
 
 // What makes a study good, for claims.
 
-spec fn are_valid_features(features: [Feature]) -> Bool {
+pub spec fn are_valid_features(features: [Feature]) -> Bool {
   features.size > 0
     and features.all_distinct(feature => feature.name)
     and every feature in features {

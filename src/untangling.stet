@@ -15,8 +15,8 @@ const max_effort = 10
 
 // `earlier` has the blind spots that the earlier versions left. Returns those that this one leaves.
 pub fn untangle(edit draft: Draft, earlier: BlindSpots, effort: Int, edit rng: Rng) -> BlindSpots {
-  proved require draft.is_settled()
-  claim draft.is_settled()
+  proved require draft.is_settled() and earlier.features == draft.study.features
+  claim draft.is_settled() and result.features == earlier.features
 
   // Each alternative after a question's first can remove one blind spot at most.
   fewest = max(0, earlier.count() - draft.question_count * (draft.question_size - 1))
@@ -49,6 +49,7 @@ fn cheapest_improvement(
   edit rng: Rng,
 ) -> Version? {
   proved require draft.is_settled()
+  proved require earlier.features == draft.study.features and current.features == earlier.features
   claim draft.is_settled()
   claim if result is some(version) {
     design.has_size(version, draft.question_count, draft.question_size)
