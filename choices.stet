@@ -6,6 +6,9 @@
 
 pub module
 
+// No index or sum is left to a hidden guard. The one panic that remains is in src/checked.stet.
+must only panic explicitly
+
 import ./src/counts
 import ./src/design
 import ./src/drawing
@@ -35,6 +38,8 @@ pub type DrawError = drawing.DrawError
 
 // Draws the questionnaires that the plan asks for.
 pub fn draw(study: Study, plan: Plan) -> Design fails DrawError {
+  claim terminates
+
   // The design is for this study, and has as many versions, questions and alternatives as planned.
   claim if succeeds {
     result.study == study and drawing.has_shape(result.versions, plan)

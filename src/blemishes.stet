@@ -2,6 +2,7 @@
 // that's asked twice, and an alternative that's outclassed by another in its question. The rules
 // only allow the second where some feature has no order.
 
+import ./checked
 import ./rules { Alternative, Question }
 import ./study { Feature }
 
@@ -15,23 +16,26 @@ pub type Blemishes {
   // One for each two questions that are the same, and each two alternatives that are no trade-off.
   pub readonly count: Int = 0,
 }
+  claim every fingerprint: u64 {
+    (@copies.get(fingerprint) else 0) == @marks.count(mark => mark.fingerprint == fingerprint)
+  }
 
 pub fn Blemishes.new(features: [Feature], questions: [Question]) -> Blemishes {
   proved require rules.are_well_formed(features, questions)
+  claim result.question_count() == questions.size
 
   var blemishes = Blemishes {}
-  for question in questions {
-    mark = mark_of(features, question)
-    blemishes.marks.push(mark)
-    blemishes.add(mark)
-  }
-
+  for question in questions { blemishes.push_mark(mark_of(features, question)) }
   blemishes
 }
 
+pub spec fn Blemishes.question_count(self) -> Int { @marks.size }
+
 // Takes note of what the questions at these positions have become.
 pub fn Blemishes.update(edit self, features: [Feature], questions: [Question], changed: [Int]) {
-  proved require rules.are_well_formed(features, questions)
+  proved require rules.are_well_formed(features, questions) and questions.size == @question_count()
+  proved require every at in changed { 0 <= at < questions.size }
+  claim @question_count() == questions.size
 
   for at in changed { @replace_mark(at, mark_of(features, questions[at])) }
 }
@@ -43,32 +47,47 @@ pub fn Blemishes.rise(
   questions: [Question],
   changed: [Int],
 ) -> Int {
-  proved require rules.are_well_formed(features, questions)
+  proved require rules.are_well_formed(features, questions) and questions.size == @question_count()
+  proved require every at in changed { 0 <= at < questions.size }
+  claim @question_count() == questions.size
 
   count_before = @count
   marks_before = changed.map(at => @marks[at])
   @update(features, questions, changed)
-  rise = @count - count_before
+  rise = checked.subtract(@count, count_before)
   for index, at in changed { @replace_mark(at, marks_before[index]) }
   rise
 }
 
+fn Blemishes.push_mark(edit self, mark: Mark) {
+  @marks.push(mark)
+  @count = checked.add(@count, add_copy(edit @copies, mark))
+}
+
 fn Blemishes.replace_mark(edit self, at: Int, mark: Mark) {
-  @remove(replace(edit @marks[at], mark))
-  @add(mark)
+  proved require 0 <= at < @marks.size
+
+  @count = checked.subtract(@count, remove_copy(edit @copies, replace(edit @marks[at], mark)))
+  @count = checked.add(@count, add_copy(edit @copies, mark))
 }
 
-fn Blemishes.add(edit self, mark: Mark) {
-  edit copies = @copies.get_or_insert(mark.fingerprint, 0)
-  @count += mark.outclassed + copies
-  copies += 1
+// Returns how many blemishes the question brings.
+fn add_copy(edit copies: Map<u64, Int>, mark: Mark) -> Int {
+  edit same = copies.get_or_insert(mark.fingerprint, 0)
+  brought = checked.add(mark.outclassed, same)
+  same += 1
+  brought
 }
 
-fn Blemishes.remove(edit self, mark: Mark) {
-  edit copies = @copies.get(mark.fingerprint) else panic("each mark was added")
-  copies -= 1
-  @count -= mark.outclassed + copies
-  if copies == 0 { _ = @copies.swap_remove(mark.fingerprint) }
+// Returns how many blemishes go with the question.
+fn remove_copy(edit copies: Map<u64, Int>, mark: Mark) -> Int {
+  proved require copies.has(mark.fingerprint)
+
+  edit same = copies.get(mark.fingerprint) else never
+  same -= 1
+  gone = checked.add(mark.outclassed, same)
+  if same == 0 { _ = copies.swap_remove(mark.fingerprint) }
+  gone
 }
 
 // The fingerprint is a sum, so that it ignores the order of the alternatives. If two questions
@@ -79,15 +98,19 @@ fn mark_of(features: [Feature], question: [Alternative]) -> Mark {
   var fingerprint: u64 = 0, outclassed = 0
   for at, first in question {
     fingerprint = fingerprint +% hash(first)
-    outclassed += question[..at].count(second => {
+    pairs = question[..at].count(second => {
       rules.outclasses(features, first, second) or rules.outclasses(features, second, first)
     })
+
+    outclassed = checked.add(outclassed, pairs)
   }
 
   Mark { fingerprint, outclassed }
 }
 
 fn hash(alternative: [Int]) -> u64 {
+  proved require every level in alternative { level >= 0 }
+
   var state: u64 = 1
   for level in alternative {
     state = (state +% u64(level)) *% 0x9e37_79b9_7f4a_7c15

@@ -33,6 +33,8 @@ UnfairQuestion is Shown {
 
 // Checks and reports on any questions, such as those of one version, or some that were edited.
 pub fn Design.review(study: Study, take versions: List<Version>) -> Design fails UnfairQuestion {
+  claim terminates
+
   // Questions are refused only if one of them breaks a rule, and are never changed.
   claim succeeds == are_all_fair(study, old versions)
   claim if succeeds { result.study == study and result.versions == old versions }

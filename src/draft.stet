@@ -1,6 +1,7 @@
 // A version that's being improved. Changes can be tried, scored and taken back.
 
 import ./blemishes { Blemishes }
+import ./checked
 import ./design { Version }
 import ./rules { Alternative, Question }
 import ./study { Study }
@@ -36,13 +37,15 @@ pub type Draft {
   // A change may break any rule but this one.
   claim rules.are_well_formed(@study.features, @questions)
   claim every (cell, level) in @changes { @can_hold(cell, level) }
+  claim @own.features == @study.features and @overall.features == @study.features
+  claim @blemishes.question_count() == @question_count
   // Taking back the changes always leads to fair questions.
   claim rules.are_fair(@study, undone(@questions, @changes))
 
 pub fn Draft.new(study: read Study, take questions: Version, take earlier: Tally) -> Draft {
   proved require questions.size > 0
   proved require every question in questions { question.size == questions[0].size }
-  proved require rules.are_fair(study, questions)
+  proved require rules.are_fair(study, questions) and earlier.features == study.features
   claim result.study == study and result.is_settled()
   claim result.question_count == old questions.size
   claim result.question_size == old questions[0].size
@@ -64,17 +67,28 @@ pub fn Draft.new(study: read Study, take questions: Version, take earlier: Tally
 pub fn Draft.finish(take self) -> (Version, Tally) {
   proved require @is_settled()
   claim result.0 == old @questions and rules.are_fair(old @study, result.0)
+  claim result.1.features == old @study.features
 
   (@questions, @overall)
 }
 
-pub fn Draft.cell_count(self) -> Int { @question_count * @question_size * @study.features.size }
+pub fn Draft.cell_count(self) -> Int {
+  claim result >= 0
+
+  checked.multiply(checked.multiply(@question_count, @question_size), @study.features.size)
+}
 
 pub fn Draft.alternative_at(self, cell: Cell) -> read Alternative {
+  proved require @has_cell(cell)
+
   @questions[cell.question][cell.alternative]
 }
 
-pub fn Draft.level_at(self, cell: Cell) -> Int { @alternative_at(cell)[cell.feature] }
+pub fn Draft.level_at(self, cell: Cell) -> Int {
+  proved require @has_cell(cell)
+
+  @alternative_at(cell)[cell.feature]
+}
 
 pub fn Draft.set(edit self, cell: Cell, level: Int) {
   proved require @can_hold(cell, level)
@@ -83,7 +97,7 @@ pub fn Draft.set(edit self, cell: Cell, level: Int) {
   was = @level_at(cell)
   if level == was { return }
   @changes.push((cell, was))
-  @rise += @write(cell, level)
+  @write(cell, level)
 }
 
 pub fn Draft.set_question(edit self, question: Int, alternatives: Question) {
@@ -120,7 +134,8 @@ pub fn Draft.cost_within(edit self, limit: Cost) -> Cost? {
   claim if result is not none { rules.are_fair(@study, @questions) }
 
   // Most changes can be turned down here, even supposing that they'd remove every blemish.
-  if (Cost { blemishes: -@blemishes.count, imbalance: @rise }) > limit { return none }
+  least = Cost { blemishes: checked.subtract(0, @blemishes.count), imbalance: @rise }
+  if least > limit { return none }
 
   changed = @changed_questions()
   blemishes = @blemishes.rise(@study.features, @questions, changed)
@@ -148,13 +163,13 @@ pub fn Draft.undo(edit self) {
     decreases @changes.size
     invariant undone(@questions, @changes) == undone(old @questions, old @changes)
 
-    @rise += @write(cell, level)
+    @write(cell, level)
     _ = @changes.pop()
   }
 }
 
-// Gives a cell a different level, and returns how much that raises the imbalance.
-fn Draft.write(edit self, cell: Cell, level: Int) -> Int {
+// Gives a cell a different level, and records how much that raises the imbalance.
+fn Draft.write(edit self, cell: Cell, level: Int) {
   proved require @can_hold(cell, level) and @changes.last() is some(last) and last.0 == cell
   claim @questions == with_level(old @questions, cell, level)
   claim undone(@questions, @changes) == undone(old @questions, @changes)
@@ -167,18 +182,16 @@ fn Draft.write(edit self, cell: Cell, level: Int) -> Int {
   )
 
   edit alternative = question[cell.alternative]
-  rise = overlap_weight(alternative.size) * overlap
-    + @own.change(alternative, cell.feature, level)
-    + @overall.change(alternative, cell.feature, level)
-
+  @rise = checked.add(@rise, checked.multiply(overlap_weight(alternative.size), overlap))
+  @rise = checked.add(@rise, @own.change(alternative, cell.feature, level))
+  @rise = checked.add(@rise, @overall.change(alternative, cell.feature, level))
   alternative[cell.feature] = level
-  rise
 }
 
 // A choice says nothing about a feature that's the same in all its alternatives, so levels are
 // balanced within each question too. That has to hold its own against the pairs that a cell is in,
 // which are one for each other feature, in each of two tallies.
-fn overlap_weight(feature_count: Int) -> Int { 2 * (feature_count - 1) }
+fn overlap_weight(feature_count: Size) -> Int { 2 * (feature_count - 1) }
 
 // For claims.
 

@@ -67,7 +67,8 @@ pub fn draw(study: Study, plan: Plan) -> Design fails DrawError {
   var versions = List<Version>()
   var earlier = Tally.new(study.features), spots = BlindSpots.new(study.features)
   for _ in 0..plan.versions {
-    invariant design.are_all_fair(study, versions) and spots.features == study.features
+    invariant design.are_all_fair(study, versions)
+    invariant earlier.features == study.features and spots.features == study.features
     invariant every version in versions {
       design.has_size(version, plan.questions, plan.alternatives)
     }

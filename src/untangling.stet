@@ -5,6 +5,7 @@
 
 import random { Rng }
 import ./blind_spots { BlindSpots }
+import ./checked
 import ./design { Version }
 import ./draft { Cost, Draft }
 import ./rules
@@ -19,8 +20,9 @@ pub fn untangle(edit draft: Draft, earlier: BlindSpots, effort: Int, edit rng: R
   claim draft.is_settled() and result.features == earlier.features
 
   // Each alternative after a question's first can remove one blind spot at most.
-  fewest = max(0, earlier.count() - draft.question_count * (draft.question_size - 1))
-  tries = min(effort, max_effort) * draft.cell_count()
+  removable = checked.multiply(draft.question_count, draft.question_size - 1)
+  fewest = max(0, earlier.count() - removable)
+  tries = checked.multiply(min(effort, max_effort), draft.cell_count())
 
   var spots = earlier.after(draft.questions)
   for _ in fewest..spots.count() {
