@@ -9,6 +9,7 @@ pub module
 // No index or sum is left to a hidden guard. The one panic that remains is in src/checked.stet.
 must only panic explicitly
 
+import ./src/checked
 import ./src/counts
 import ./src/design
 import ./src/drawing
@@ -39,6 +40,7 @@ pub type DrawError = drawing.DrawError
 // Draws the questionnaires that the plan asks for.
 pub fn draw(study: Study, plan: Plan) -> Design fails DrawError {
   claim terminates
+  claim never panics except [checked.too_large]
 
   // The design is for this study, and has as many versions, questions and alternatives as planned.
   claim if succeeds {

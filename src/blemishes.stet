@@ -75,7 +75,7 @@ fn Blemishes.replace_mark(edit self, at: Int, mark: Mark) {
 fn add_copy(edit copies: Map<u64, Int>, mark: Mark) -> Int {
   edit same = copies.get_or_insert(mark.fingerprint, 0)
   brought = checked.add(mark.outclassed, same)
-  same += 1
+  checked.increment(edit same)
   brought
 }
 
@@ -84,7 +84,7 @@ fn remove_copy(edit copies: Map<u64, Int>, mark: Mark) -> Int {
   proved require copies.has(mark.fingerprint)
 
   edit same = copies.get(mark.fingerprint) else never
-  same -= 1
+  checked.decrement(edit same)
   gone = checked.add(mark.outclassed, same)
   if same == 0 { _ = copies.swap_remove(mark.fingerprint) }
   gone

@@ -7,4 +7,8 @@ pub inline fn subtract(a: Int, b: Int) -> Int { a.checked_sub(b) else too_large(
 
 pub inline fn multiply(a: Int, b: Int) -> Int { a.checked_mul(b) else too_large() }
 
-fn too_large() -> never { panic("a design's sizes and scores fit in 64 bits") }
+pub inline fn increment(edit count: Int) { count = add(count, 1) }
+
+pub inline fn decrement(edit count: Int) { count = subtract(count, 1) }
+
+pub fn too_large() -> never { panic("a design's sizes and scores fit in 64 bits") }

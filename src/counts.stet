@@ -1,5 +1,6 @@
 // Counts how often levels, and pairs of levels, are shown.
 
+import ./checked
 import ./rules { Alternative }
 import ./study { Feature }
 
@@ -52,7 +53,7 @@ fn cross_tabulate(
   for at, alternative in shown {
     invariant is_cross_table(counts, features, shown[..at], first, second)
 
-    counts[alternative[first]][alternative[second]] += 1
+    checked.increment(edit counts[alternative[first]][alternative[second]])
   }
 
   counts

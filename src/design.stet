@@ -34,6 +34,7 @@ UnfairQuestion is Shown {
 // Checks and reports on any questions, such as those of one version, or some that were edited.
 pub fn Design.review(study: Study, take versions: List<Version>) -> Design fails UnfairQuestion {
   claim terminates
+  claim never panics
 
   // Questions are refused only if one of them breaks a rule, and are never changed.
   claim succeeds == are_all_fair(study, old versions)

@@ -91,7 +91,7 @@ fn advance(study: Study, edit alternative: Alternative, edit budget: Budget) -> 
     }
 
     budget.spend(1)
-    if level == study.features[alternative.size].levels.size {
+    if level >= study.features[alternative.size].levels.size {
       last = alternative.pop() else return false
       level = last + 1
       continue

@@ -1,7 +1,7 @@
 // Draws fair questions at random, with no thought for balance.
 
 import random { Rng }
-import ./budget { Budget }
+import ./budget { Budget, OutOfSteps }
 import ./rules { Alternative, Question }
 import ./study { Study }
 
@@ -20,33 +20,55 @@ pub fn random_question(
   claim terminates
   claim if result is some(question) { question.size == size and rules.is_fair(study, question) }
 
-  var question = List<Alternative>(), misses = 0, budget = Budget.new(step_limit)
-  while misses < patience {
-    decreases (size - question.size, patience - misses)
-    invariant question.size < size
-    invariant rules.are_complete(study.features, question)
+  var question = List<Alternative>(), budget = Budget.new(step_limit)
+  for length in 0..size {
+    invariant question.size == length and rules.are_complete(study.features, question)
+    invariant length < size or rules.is_fair(study, question)
 
-    misses += 1
+    has_grown = lengthen(study, edit question, size, edit rng, edit budget) catch _ { return none }
+    if not has_grown { return none }
+  }
+
+  question
+}
+
+// Tries to add one alternative, and if it's the last, to leave the question fair.
+fn lengthen(
+  study: Study,
+  edit question: Question,
+  size: Int,
+  edit rng: Rng,
+  edit budget: Budget,
+) -> Bool fails OutOfSteps {
+  proved require question.size < size and rules.are_complete(study.features, question)
+  claim if succeeds and result {
+    question.size == old question.size + 1
+      and rules.are_complete(study.features, question)
+      and (question.size < size or rules.is_fair(study, question))
+  }
+
+  for _ in 0..patience {
+    invariant question.size == old question.size and rules.are_complete(study.features, question)
+
     alternative = random_alternative(study, edit rng) else continue
-    budget.spend_on_comparing(1, question.size) catch _ { return none }
+    budget.spend_on_comparing(1, question.size)
 
     // A newcomer may take one alternative's place. Otherwise an early one that's very good or very
     // bad would shut out all the rest.
     if question.count(other => not rules.can_share(study, alternative, other)) > 1 { continue }
-    clash = question.find_where(other => not rules.can_share(study, alternative, other))
-    if clash is some(at) { _ = question.remove(at) }
-    question.push(alternative)
-
-    if question.size == size {
-      if rules.find_fault(study, question) is none { return question }
-      budget.spend_on_comparing(size, size) catch _ { return none }
-      _ = question.swap_remove(rng.below(size))
-    } else if clash is none {
-      misses = 0
+    if question.find_where(other => not rules.can_share(study, alternative, other)) is some(at) {
+      _ = question.remove(at)
+      question.push(alternative)
+      continue
     }
+
+    question.push(alternative)
+    if question.size < size or rules.find_fault(study, question) is none { return true }
+    budget.spend_on_comparing(size, size)
+    _ = question.swap_remove(rng.below(size))
   }
 
-  none
+  false
 }
 
 // Returns none if the first features' levels leave a later feature with none that's allowed.

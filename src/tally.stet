@@ -41,7 +41,7 @@ pub fn Tally.add(edit self, alternative: [Int]) {
   for first, first_level in alternative {
     row = @starts[first] + first_level
     for second, second_level in alternative {
-      @counts[@position(row, @starts[second] + second_level)] += 1
+      checked.increment(edit @counts[@position(row, @starts[second] + second_level)])
     }
   }
 }
@@ -77,8 +77,8 @@ fn Tally.move_count(edit self, from: Int, to: Int) -> Int {
   proved require 0 <= from < @counts.size and 0 <= to < @counts.size
 
   rise = rise_in_squares(@counts[from], @counts[to])
-  @counts[from] -= 1
-  @counts[to] += 1
+  checked.decrement(edit @counts[from])
+  checked.increment(edit @counts[to])
   rise
 }
 
