@@ -1,7 +1,7 @@
 // Checks whole designs as a researcher would: by the names of the levels, and by counting.
 
-import random
-import ./src/samples { tiny_inputs }
+import random { Rng }
+import ./src/samples { Possible, possible_study, tiny_inputs }
 
 // An alternative as a respondent sees it: a (feature, level) for each feature.
 type Offer = List<(Text, Text)>
@@ -19,23 +19,7 @@ fn has_advantage(features: [Feature], offer: Offer, other: Offer) -> Bool {
   })
 }
 
-test "any design keeps the rules, and its counts match its questions" (seed: Int) {
-  var rng = random.new(seed)
-  (features, forbidden) = tiny_inputs(edit rng)
-  plan = Plan {
-    versions: rng.between(1, 2),
-    questions: rng.between(1, 4),
-    alternatives: rng.between(2, 4),
-    seed,
-    effort: rng.between(0, 5),
-  }
-
-  // The exhaustive search's own test checks that these two are only said of impossible studies.
-  drawn = draw(Study.new(features, forbidden), plan) catch e {
-    expect e is :all_forbidden | :no_fair_question(_)
-    return
-  }
-
+fn check_design(drawn: Design, features: [Feature], forbidden: [List<(Text, Text)>], plan: Plan) {
   var shown = List<Offer>()
   for question in drawn.versions.flat_map(version => version) {
     offers = question.map(alternative => offer_of(features, alternative))
@@ -60,4 +44,51 @@ test "any design keeps the rules, and its counts match its questions" (seed: Int
       }
     }
   }
+}
+
+test "any design keeps the rules, and its counts match its questions" (seed: Int) {
+  var rng = random.new(seed)
+  (features, forbidden) = tiny_inputs(edit rng)
+  plan = Plan {
+    versions: rng.between(1, 2),
+    questions: rng.between(1, 4),
+    alternatives: rng.between(2, 4),
+    seed,
+    effort: rng.between(0, 5),
+  }
+
+  // It's proved that these two are only said of impossible studies.
+  drawn = draw(Study.new(features, forbidden), plan) catch e {
+    expect e is :all_forbidden | :no_fair_question(_)
+    return
+  }
+
+  check_design(drawn, features, forbidden, plan)
+}
+
+fn random_plan(possible: Possible, edit rng: Rng) -> Plan {
+  Plan {
+    versions: rng.between(1, 3),
+    questions: rng.between(1, 6),
+    alternatives: possible.question.size,
+    seed: rng.below(1000),
+    effort: rng.between(0, 3),
+  }
+}
+
+test "a possible study of up to eight features is never refused, and its design keeps the rules" (
+  seed: Int,
+) {
+  var rng = random.new(seed)
+  possible = possible_study(edit rng)
+  plan = random_plan(possible, edit rng)
+  check_design(draw(possible.study(), plan), possible.features, possible.forbidden, plan)
+}
+
+test "any design starts with the one that has a version fewer" (seed: Int) {
+  var rng = random.new(seed)
+  possible = possible_study(edit rng)
+  plan = random_plan(possible, edit rng)
+  longer = draw(possible.study(), Plan { ..plan, versions: plan.versions + 1 })
+  expect longer.versions[..plan.versions] == draw(possible.study(), plan).versions
 }

@@ -1,5 +1,5 @@
 import random
-import ./samples { tiny_inputs }
+import ./samples { ordered, possible_study, tiny_inputs, unordered }
 
 fn every_alternative(study: Study) -> List<Alternative> {
   var alternatives: List<Alternative> = [[]]
@@ -34,4 +34,38 @@ test "a study is called impossible exactly when it has no fair question" (seed: 
   } else {
     expect finding == :no_fair_question
   }
+}
+
+// That a verdict is right is proved. The rest is about reaching one, which isn't.
+
+test "the search finds a question in a possible study of up to eight features" (seed: Int) {
+  var rng = random.new(seed)
+  possible = possible_study(edit rng)
+  study = possible.study()
+  expect search(study, possible.question.size, 20_000_000) is :found(question)
+    and rules.find_fault(study, question) is none
+}
+
+test "the search gives up only when it needs more steps than its limit" {
+  // One step for each feature's first level, and then one for the last feature's second.
+  study = unordered([2; 12])
+  expect search(study, 2, 13) is :found(_)
+  expect search(study, 2, 12) fails OutOfSteps {}
+
+  // Each alternative takes a step, and the last eight take one more to compare with those before.
+  expect search(unordered([16]), 16, 24) is :found(_)
+  expect search(unordered([16]), 16, 23) fails OutOfSteps {}
+}
+
+test "the search reaches the very last alternatives" {
+  // Each of the first eight features has just its last level left.
+  var forbidden = List<List<(Text, Text)>>()
+  for name in ["a", "b", "c", "d", "e", "f", "g", "h"] {
+    for level in ["0", "1"] { forbidden.push([(name, level)]) }
+  }
+
+  study = ordered([3; 10], forbidden)
+  expect search(study, 3, 1000) is :found(question)
+    and question.map(levels => copy levels[7..]) == [[2, 0, 2], [2, 1, 1], [2, 2, 0]]
+  expect search(study, 4, 10_000) == :no_fair_question
 }

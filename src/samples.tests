@@ -1,6 +1,7 @@
 // Builds studies for the other tests.
 
 import random { Rng }
+import ./rules { Question }
 import ./study { Feature, Order, Study }
 
 // The features are named a, b, c and so on, and their levels 0, 1, 2 and so on.
@@ -39,3 +40,41 @@ pub fn tiny_inputs(edit rng: Rng) -> (List<Feature>, List<List<(Text, Text)>>) {
 
   (features, forbidden)
 }
+
+// A study with more features than a test could search, and a question that's known to be fair.
+pub data Possible {
+  features: List<Feature>,
+  forbidden: List<List<(Text, Text)>>,
+  question: Question,
+}
+
+// The question is chosen first, and then combinations are forbidden around it, sometimes so many
+// that the study is cramped.
+pub fn possible_study(edit rng: Rng) -> Possible {
+  size = rng.between(2, 4)
+  orders = Order.all[rng.below(2)..]
+  var shapes =
+    List.filled_by(rng.between(2, 6), _ => (rng.between(1, 4), orders[rng.below(orders.size)]))
+  var question = List.filled_by(size, _ => shapes.map(((count, _)) => rng.below(count)))
+
+  // Two features that pull in opposite directions make each two alternatives a trade-off.
+  for order in [Order.best_first, :worst_first] {
+    at = rng.between(0, shapes.size)
+    shapes.insert(at, (size + rng.below(2), order))
+    for level, edit alternative in question { alternative.insert(at, level) }
+  }
+
+  study = study_of(shapes)
+  shown = question.map(alternative => study.level_names(alternative))
+  var forbidden = List<List<(Text, Text)>>()
+  for _ in 0..rng.below(1 << rng.below(7)) {
+    settings = rng.sample(List.filled_by(shapes.size, at => at), rng.between(2, 3))
+      .map(at => (at, "{rng.below(shapes[at].0)}"))
+    if shown.any(names => settings.all(((at, level)) => names[at] == level)) { continue }
+    forbidden.push(settings.map(((at, level)) => (study.features[at].name, level)))
+  }
+
+  Possible { features: study.features, forbidden, question }
+}
+
+pub fn Possible.study(self) -> Study { Study.new(@features, @forbidden) }
