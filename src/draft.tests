@@ -1,24 +1,6 @@
 import random
-import ./counts
+import ./recount { imbalance }
 import ./samples { unordered }
-import ./study { Feature }
-
-fn sum_of_squares(row: [Int]) -> Int { row.sum(count => count * count) }
-
-// The imbalance, worked out from nothing.
-fn imbalance(features: [Feature], earlier: [Alternative], version: Version) -> Int {
-  own = version.flat_map(question => question)
-  var total = 0
-  for shown in [own, earlier + own] {
-    total += tally.level_weight * counts.count_levels(features, shown).sum(sum_of_squares)
-    for first, tables in counts.count_pairs(features, shown) {
-      total += tables[..first].sum(cross => cross.sum(sum_of_squares))
-    }
-  }
-
-  overlap = version.sum(question => counts.count_levels(features, question).sum(sum_of_squares))
-  total + overlap_weight(features.size) * overlap
-}
 
 test "a draft scores its changes as a recount would, and can take them back" (seed: Int) {
   var rng = random.new(seed)

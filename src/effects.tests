@@ -1,6 +1,7 @@
-import big { Integer }
 import random
-import ./samples { unordered }
+import ./drawing { Plan }
+import ./ranks { differences, rank_of, settings_of }
+import ./samples { possible_study, unordered }
 
 fn report(level_counts: [Int], questions: [Question]) -> List<Text> {
   find_confounds(unordered(level_counts).features, questions).map(confound => "{confound}")
@@ -49,45 +50,7 @@ test "with no questions, nothing is measured, and a feature with one level has n
   expect report([1, 2], []) == ["no question measures b '1' (against '0')"]
 }
 
-// The rest compares the report with the ranks of a plain matrix, worked out in exact integers. It
-// has a column for each of some levels, and a row for each two alternatives that share a question.
-
-fn differences(questions: [Question], columns: [Setting]) -> List<List<Int>> {
-  var rows = List<List<Int>>()
-  for question in questions {
-    for at, first in question {
-      for second in question[..at] {
-        rows.push(columns.map(column => {
-          Int(first[column.feature] == column.level) - Int(second[column.feature] == column.level)
-        }))
-      }
-    }
-  }
-
-  rows
-}
-
-fn rank_of(matrix: [List<Int>]) -> Int {
-  var rows = matrix.map(row => row.map(n => Integer.from_int(n))), rank = 0
-  while rows.pop() is some(pivot) {
-    column = pivot.find_where(n => not n.is_zero()) else continue
-    rank += 1
-    rows = rows.map(row => {
-      List.filled_by(row.size, at => row[at].mul(pivot[column]).sub(pivot[at].mul(row[column])))
-    })
-  }
-
-  rank
-}
-
-fn settings_of(features: [Feature]) -> List<Setting> {
-  var settings = List<Setting>()
-  for feature, each_feature in features {
-    for level in 0..each_feature.levels.size { settings.push(Setting { feature, level }) }
-  }
-
-  settings
-}
+// The rest compares the report with exact ranks.
 
 // Two levels can be compared if asking about them directly would add nothing new.
 fn is_measured(features: [Feature], questions: [Question], feature: Int, levels: [Int]) -> Bool {
@@ -121,9 +84,8 @@ fn random_case(seed: Int) -> (List<Feature>, List<Question>) {
   (unordered(level_counts).features, questions)
 }
 
-test "an effect is named exactly when it can't be measured" (seed: Int) {
-  (features, questions) = random_case(seed)
-  named = find_confounds(features, questions).flat_map(effects_in)
+fn check_names(features: [Feature], questions: [Question], confounds: [Confound]) {
+  named = confounds.flat_map(effects_in)
   for at, feature in features {
     own = named.filter(effect => effect.feature == feature.name)
     baseline = setting_named(features, feature.name, own.first()?.baseline else "0").level
@@ -135,9 +97,7 @@ test "an effect is named exactly when it can't be measured" (seed: Int) {
   }
 }
 
-test "effects are grouped exactly when they stand in for each other" (seed: Int) {
-  (features, questions) = random_case(seed)
-  confounds = find_confounds(features, questions)
+fn check_groups(features: [Feature], questions: [Question], confounds: [Confound]) {
   groups = confounds.map(confound => {
     effects_in(confound).map(effect => setting_named(features, effect.feature, effect.level))
   })
@@ -160,4 +120,52 @@ test "effects are grouped exactly when they stand in for each other" (seed: Int)
         > whole
     }
   }
+}
+
+test "an effect is named exactly when it can't be measured" (seed: Int) {
+  (features, questions) = random_case(seed)
+  check_names(features, questions, find_confounds(features, questions))
+}
+
+test "effects are grouped exactly when they stand in for each other" (seed: Int) {
+  (features, questions) = random_case(seed)
+  check_groups(features, questions, find_confounds(features, questions))
+}
+
+test "a drawn design of up to eight features names just the effects that it can't measure" (
+  seed: Int,
+) {
+  var rng = random.new(seed)
+  possible = possible_study(edit rng)
+  plan = Plan {
+    versions: rng.between(1, 3),
+    questions: rng.between(1, 4),
+    alternatives: possible.question.size,
+    seed,
+    effort: rng.below(2),
+  }
+
+  design = drawing.draw(possible.study(), plan)
+  check_names(possible.features, design.versions.flat_map(version => version), design.confounds)
+}
+
+// Each comparison differs in just a few features, so the confounds form several chains.
+test "effects are grouped exactly, among up to nine features" (seed: Int) {
+  var rng = random.new(seed)
+  level_counts = List.filled_by(rng.between(5, 9), _ => rng.between(2, 3))
+  questions = List.filled_by(rng.between(2, 5), _ => {
+    first = level_counts.map(count => rng.below(count))
+    var second = copy first
+    for _ in 0..rng.between(2, 3) {
+      feature = rng.below(level_counts.size)
+      second[feature] = rng.below(level_counts[feature])
+    }
+
+    List.filled_by(2, at => if at == 0 { first } else { second })
+  })
+
+  features = unordered(level_counts).features
+  confounds = find_confounds(features, questions)
+  check_names(features, questions, confounds)
+  check_groups(features, questions, confounds)
 }

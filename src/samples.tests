@@ -2,6 +2,7 @@
 
 import random { Rng }
 import ./rules { Question }
+import ./sampling
 import ./study { Feature, Order, Study }
 
 // The features are named a, b, c and so on, and their levels 0, 1, 2 and so on.
@@ -78,3 +79,12 @@ pub fn possible_study(edit rng: Rng) -> Possible {
 }
 
 pub fn Possible.study(self) -> Study { Study.new(@features, @forbidden) }
+
+// Fair questions that nothing has improved. Some may be the same.
+pub fn Possible.random_version(self, question_count: Int, edit rng: Rng) -> List<Question> {
+  study = @study()
+  List.filled_by(
+    question_count,
+    _ => sampling.random_question(study, @question.size, edit rng) else @question,
+  )
+}
