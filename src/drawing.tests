@@ -1,4 +1,5 @@
 import ./samples { ordered, study_of, unordered }
+import ./study { Order }
 
 const plan = Plan { versions: 3, questions: 6, alternatives: 3, seed: 1 }
 
@@ -191,4 +192,44 @@ test "no level tends to come first, even where one question has to be used again
   for level in 0..6 {
     expect 8 <= design.versions[0].count(question => question[0][0] == level) <= 32
   }
+}
+
+// The swaps are a search, and promise no best answer. So these two tests use a fixed set of
+// studies.
+
+// The shapes of four to eight features, of which the first has no order.
+fn roomy_shapes(edit rng: Rng) -> List<(Int, Order)> {
+  List.filled_by(rng.between(4, 8), at => {
+    (rng.between(2, 4), if at == 0 { Order.unordered } else { Order.all[rng.below(3)] })
+  })
+}
+
+test "levels and pairs are nearly even in studies of four to eight features" {
+  seed = each(0..30)
+  var rng = random.new(seed)
+  study = study_of(roomy_shapes(edit rng))
+  design = draw(study, Plan {
+    versions: rng.between(1, 3),
+    questions: rng.between(4, 8),
+    alternatives: rng.between(2, 4),
+    seed,
+    effort: 30,
+  })
+
+  expect design.level_counts.all(counts => spread(counts) <= 2)
+  expect widest_pair_spread(design) <= 4
+  for version in design.versions {
+    expect Design.review(study, [version]).level_counts.all(counts => spread(counts) <= 2)
+  }
+}
+
+test "just enough questions measure every effect of four to eight features" {
+  seed = each(0..100)
+  var rng = random.new(seed)
+  shapes = roomy_shapes(edit rng)
+  forbidden: List<List<(Text, Text)>> = [[("a", "1"), ("b", "1")], [("c", "1"), ("d", "1")]]
+  study = study_of(shapes, forbidden[..rng.between(0, 2)])
+  (versions, alternatives) = (rng.between(1, 3), rng.between(2, 4))
+  questions = shapes.sum(((levels, _)) => levels - 1).ceil_div(versions * (alternatives - 1))
+  expect draw(study, Plan { versions, questions, alternatives, seed, effort: 10 }).confounds == []
 }
