@@ -14,6 +14,7 @@ import ./src/counts
 import ./src/design
 import ./src/drawing
 import ./src/effects
+import ./src/exhaustive
 import ./src/rules
 import ./src/study
 
@@ -54,6 +55,11 @@ pub fn draw(study: Study, plan: Plan) -> Design fails DrawError {
   claim if fails :all_forbidden { not rules.has_allowed_alternative(study) }
   claim if fails :no_fair_question(_) {
     rules.has_allowed_alternative(study) and not rules.has_fair_question(study, plan.alternatives)
+  }
+
+  // It only gives up if the full search did, and that had all of the plan's limit.
+  claim if fails :gave_up(_) {
+    exhaustive.search(study, plan.alternatives, plan.search_limit) fails
   }
 
   drawing.draw(study, plan)

@@ -54,6 +54,10 @@ DrawError is Shown {
 pub fn draw(study: Study, plan: Plan) -> Design fails DrawError {
   claim if succeeds { result.study == study and has_shape(result.versions, plan) }
   claim (fails :too_small(_, _)) == not is_valid_plan(plan)
+  claim if fails :gave_up(_) {
+    exhaustive.search(study, plan.alternatives, plan.search_limit) fails
+  }
+
   claim if fails :all_forbidden { not rules.has_allowed_alternative(study) }
   claim if fails :no_fair_question(_) {
     rules.has_allowed_alternative(study) and not rules.has_fair_question(study, plan.alternatives)
@@ -99,6 +103,10 @@ fn first_question(study: Study, plan: Plan, edit rng: Rng) -> Question fails Dra
   }
 
   claim never fails :too_small(_, _)
+  claim if fails :gave_up(_) {
+    exhaustive.search(study, plan.alternatives, plan.search_limit) fails
+  }
+
   claim if fails :all_forbidden { not rules.has_allowed_alternative(study) }
   claim if fails :no_fair_question(_) {
     rules.has_allowed_alternative(study) and not rules.has_fair_question(study, plan.alternatives)
