@@ -194,6 +194,12 @@ test "no level tends to come first, even where one question has to be used again
   }
 }
 
+test "shuffling puts a version's questions and their alternatives in every order" {
+  var rng = random.new(1)
+  orders = Set.of(List.filled_by(200, _ => shuffled([[[0], [1]], [[2], [3]]], edit rng)))
+  expect orders.size == 8
+}
+
 // The swaps are a search, and promise no best answer. So these two tests use a fixed set of
 // studies.
 
@@ -205,22 +211,23 @@ fn roomy_shapes(edit rng: Rng) -> List<(Int, Order)> {
 }
 
 test "levels and pairs are nearly even in studies of four to eight features" {
-  seed = each(0..30)
-  var rng = random.new(seed)
-  study = study_of(roomy_shapes(edit rng))
-  design = draw(study, Plan {
-    versions: rng.between(1, 3),
-    questions: rng.between(4, 8),
-    alternatives: rng.between(2, 4),
-    seed,
-    effort: 30,
-  })
-
-  expect design.level_counts.all(counts => spread(counts) <= 2)
-  expect widest_pair_spread(design) <= 4
-  for version in design.versions {
-    expect Design.review(study, [version]).level_counts.all(counts => spread(counts) <= 2)
+  var pair_spreads = List<Int>()
+  for seed in 0..40 {
+    var rng = random.new(seed)
+    study = study_of(roomy_shapes(edit rng))
+    (versions, questions) = (rng.between(1, 3), rng.between(4, 8))
+    alternatives = rng.between(2, 4)
+    design = draw(study, Plan { versions, questions, alternatives, seed, effort: 30 })
+    pair_spreads.push(widest_pair_spread(design))
+    expect design.level_counts.all(counts => spread(counts) <= 2)
+    for version in design.versions {
+      expect Design.review(study, [version]).level_counts.all(counts => spread(counts) <= 2)
+    }
   }
+
+  // Over 1,500 such studies, the widest spread was 2.6 on average, and more than 4 in 1% of them.
+  expect pair_spreads.sum() <= 3 * pair_spreads.size
+  expect pair_spreads.count(widest => widest > 4) <= 2
 }
 
 test "just enough questions measure every effect of four to eight features" {

@@ -1,6 +1,6 @@
 import random
 import ./recount
-import ./rules { Alternative }
+import ./rules { Alternative, Question }
 import ./samples { possible_study, unordered }
 import ./study { Study }
 import ./tally { Tally }
@@ -61,4 +61,49 @@ test "balancing never makes a version worse, and passes on the right counts" (se
       expect passed_on.change(alternative, at, level) == recounted.change(alternative, at, level)
     }
   }
+}
+
+// A study in which a and b have to be at the same one of two levels.
+fn tied_study() -> Study {
+  unordered([2, 2, 2], [[("a", "0"), ("b", "1")], [("a", "1"), ("b", "0")]])
+}
+
+test "an exchange takes a tied feature along, in both alternatives" {
+  study = tied_study()
+  var rng = random.new(1), mended = 0
+  var draft = Draft.new(study, [[[0, 0, 0], [1, 1, 1]]], Tally.new(study.features))
+  first = Cell { question: 0, alternative: 0, feature: 0 }
+  for _ in 0..100 {
+    exchange(edit draft, first, Cell { ..first, alternative: 1 }, edit rng)
+    if draft.questions == [[[1, 1, 0], [0, 0, 1]]] { mended += 1 }
+    draft.undo()
+  }
+
+  // Each alternative gets three tries at an even chance, so both are mended 77% of the time.
+  expect mended >= 60
+}
+
+test "some swaps replace a whole question" {
+  study = unordered([9; 6])
+  var rng = random.new(1), replaced = 0
+  var draft = Draft.new(study, [[[0; 6], [1; 6]]], Tally.new(study.features))
+  for _ in 0..2000 {
+    try_swap(edit draft, edit rng)
+    if draft.questions[0][0].count(level => level != 0) > 1 { replaced += 1 }
+    draft.undo()
+  }
+
+  expect replaced > 0
+}
+
+test "a swap that makes no difference is kept" {
+  study = unordered([2])
+  var rng = random.new(1), seen = Set<List<Question>>()
+  var draft = Draft.new(study, [[[0], [1]]], Tally.new(study.features))
+  for _ in 0..100 {
+    balance(edit draft, 1, edit rng)
+    seen.add(draft.questions)
+  }
+
+  expect seen.size == 2
 }
