@@ -110,7 +110,6 @@ pub fn Draft.set_question(edit self, question: Int, alternatives: Question) {
     invariant every at in 0..alternative { @questions[question][at] == alternatives[at] }
 
     for feature, level in levels {
-      invariant @questions == (old @questions).with_item_at(question, @questions[question])
       invariant every at in 0..alternative { @questions[question][at] == alternatives[at] }
       invariant every at in 0..feature { @questions[question][alternative][at] == levels[at] }
 

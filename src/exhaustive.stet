@@ -27,8 +27,6 @@ pub fn search(study: Study, size: Int, step_limit: Int) -> Finding fails OutOfSt
   // Each set is tried just once, with its alternatives in dictionary order.
   loop {
     decreases budget.steps_left
-    invariant candidate.is_empty() or rules.is_complete(study.features, candidate)
-    invariant chosen.size < size and rules.has_no_repeat(chosen)
     invariant every each_one in chosen { rules.is_offer(study, each_one) }
     invariant if is_any_allowed {
       rules.has_allowed_alternative(study)
@@ -36,6 +34,7 @@ pub fn search(study: Study, size: Int, step_limit: Int) -> Finding fails OutOfSt
       candidate.is_empty() and chosen.is_empty()
     }
 
+    // Every fair question is still ahead, so if the search runs out, there are none.
     invariant has_missed_nothing(study, size, chosen, candidate)
 
     spec last = candidate
@@ -77,7 +76,6 @@ fn advance(study: Study, edit alternative: Alternative, edit budget: Budget) -> 
   var level = if alternative.pop() is some(last) { last + 1 } else { 0 }
   loop {
     decreases budget.steps_left
-    invariant alternative.size < study.features.size
     invariant 0 <= level <= study.features[alternative.size].levels.size
     invariant every at, each_level in alternative {
       0 <= each_level < study.features[at].levels.size

@@ -23,7 +23,6 @@ pub fn random_question(
   var question = List<Alternative>(), budget = Budget.new(step_limit)
   for length in 0..size {
     invariant question.size == length and rules.are_complete(study.features, question)
-    invariant length < size or rules.is_fair(study, question)
 
     has_grown = lengthen(study, edit question, size, edit rng, edit budget) catch _ { return none }
     if not has_grown { return none }

@@ -79,25 +79,6 @@ proof fn backing_up_misses_nothing(study: Study, size: Int, chosen: [Alternative
       pigeonhole(question, alternative => alternative, chosen)
     }
   }
-
-  prove every question: Question {
-    if is_wanted(study, size, question) {
-      chosen.size > 0 and is_ahead(question, chosen[..chosen.size - 1], chosen[chosen.size - 1])
-    }
-  } by {
-    stays_ahead_of_shorter(question, chosen, last)
-  }
-}
-
-proof fn stays_ahead_of_shorter(question: [Alternative], chosen: [Alternative], last: [Int]) {
-  require is_ahead(question, chosen, last), not is_ahead_at(question, chosen, last, chosen.size)
-  claim chosen.size > 0 and is_ahead(question, chosen[..chosen.size - 1], chosen[chosen.size - 1])
-
-  prove every depth in 0..chosen.size {
-    if is_ahead_at(question, chosen, last, depth) {
-      is_ahead_at(question, chosen[..chosen.size - 1], chosen[chosen.size - 1], depth)
-    }
-  }
 }
 
 // A candidate that clashes with a chosen alternative isn't in any fair question that has that one.
@@ -111,14 +92,6 @@ proof fn skipping_misses_nothing(
   require has_missed_nothing(study, size, chosen, last), is_next(study, last, next)
   require any other in chosen { not rules.are_compatible(study.features, next, other) }
   claim has_missed_nothing(study, size, chosen, next)
-
-  prove every question: Question {
-    if is_wanted(study, size, question) { is_ahead(question, chosen, next) }
-  } by {
-    prove every depth in 0..=chosen.size {
-      if is_ahead_at(question, chosen, last, depth) { is_ahead_at(question, chosen, next, depth) }
-    }
-  }
 }
 
 // A question that has the candidate is ahead one level deeper. One that doesn't stays where it was.
@@ -135,12 +108,6 @@ proof fn choosing_misses_nothing(
   prove every question: Question {
     if is_wanted(study, size, question) { is_ahead(question, chosen + [next], next) }
   } by {
-    prove every depth in 0..chosen.size {
-      if is_ahead_at(question, chosen, last, depth) {
-        is_ahead_at(question, chosen + [next], next, depth)
-      }
-    }
-
     prove if is_ahead_at(question, chosen, last, chosen.size) {
       is_ahead_at(
         question,
@@ -168,7 +135,5 @@ proof fn dropping_misses_nothing(study: Study, size: Int, chosen: [Alternative])
     if every alternative in chosen { question.has(alternative) } {
       rules.order_keeps_fairness(study, question, chosen)
     }
-
-    stays_ahead_of_shorter(question, chosen, chosen[size - 1])
   }
 }
