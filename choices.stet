@@ -6,7 +6,7 @@
 
 pub module
 
-// No index or sum is left to a hidden guard. The one panic that remains is in src/checked.stet.
+// No index or sum is left to a hidden guard.
 must only panic explicitly
 
 import ./src/checked

@@ -74,11 +74,12 @@ pub fn Study.new(features: [Feature], forbidden: [List<(Text, Text)>] = []) -> S
 // The names of an alternative's levels, in the order of the features.
 pub fn Study.level_names(self, alternative: [Int]) -> List<Text> {
   require alternative.size == @features.size
-  require every at, level in alternative { 0 <= level < @features[at].levels.size }
   claim result.size == alternative.size
-  claim every at, level in alternative { result[at] == @features[at].levels[level] }
+  claim every at, level in alternative { @features[at].levels.get(level) == result[at] }
 
-  List.filled_by(alternative.size, at => @features[at].levels[alternative[at]])
+  List.filled_by(alternative.size, at => {
+    @features[at].levels.get(alternative[at]) else panic("the alternative is from this study")
+  })
 }
 
 // Names have to be unique, or a forbidden combination could miss the level that was meant.
