@@ -58,6 +58,11 @@ test "a question that chance misses is still found" {
   expect draw(ordered([3, 3]), unlucky) succeeds
 }
 
+test "one run of bad luck doesn't get a study refused" {
+  unlucky = Plan { versions: 1, questions: 1, alternatives: 10, seed: 1, effort: 0 }
+  expect draw(ordered([15, 15]), unlucky) succeeds
+}
+
 test "an impossible study is refused, with the reason" {
   expect draw(unordered([2, 2], [[("b", "0")], [("b", "1")]]), plan) fails :all_forbidden
   expect draw(unordered([2]), plan) fails :no_fair_question(3)
