@@ -1,7 +1,7 @@
 // Checks whole designs as a researcher would: by the names of the levels, and by counting.
 
 import random { Rng }
-import ./src/samples { Possible, possible_study, tiny_inputs }
+import ./src/samples { Possible, possible_study, study_of, tiny_inputs }
 
 // An alternative as a respondent sees it: a (feature, level) for each feature.
 type Offer = List<(Text, Text)>
@@ -91,4 +91,17 @@ test "any design starts with the one that has a version fewer" (seed: Int) {
   plan = random_plan(possible, edit rng)
   longer = draw(possible.study(), Plan { ..plan, versions: plan.versions + 1 })
   expect longer.versions[..plan.versions] == draw(possible.study(), plan).versions
+}
+
+// These are too large for the full search to make up for an unlucky draw.
+test "a study with room for many trade-offs is never refused, whatever the seed" (seed: Int) {
+  var rng = random.new(seed)
+  alternatives = rng.between(8, 14)
+
+  // Two features that each have a level for every alternative are enough for a fair question.
+  level_counts = List.filled_by(2, _ => alternatives + rng.between(alternatives / 2, alternatives))
+    + List.filled_by(rng.below(2), _ => rng.between(1, 2))
+  study = study_of(level_counts.map(count => (count, Order.all[rng.between(1, 2)])))
+  plan = Plan { versions: 1, questions: 1, alternatives, seed, effort: 0 }
+  check_design(draw(study, plan), study.features, [], plan)
 }
