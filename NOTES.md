@@ -32,8 +32,8 @@
 - A plan needs at least one version, one question and two alternatives. With an `effort` of 0, the
   questions keep the rules, but aren't improved.
 - A step of `search_limit` tries one level in one alternative, or makes 8 comparisons of alternatives.
-  Random draws come first, and pay only for comparisons. They get the limit to themselves, and never
-  less than 100,000 steps.
+  Random draws and a full search take turns, which start at 100,000 steps and grow to the limit. The
+  draws go first, and get their first turn however low the limit is.
 - An order ranks all of a feature's levels, with no ties. A feature may have just one level.
 - Names are compared exactly. A study is refused if it has no features, a feature with no levels, or
   the same name for two features or for two of a feature's levels. So is a forbidden combination

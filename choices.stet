@@ -16,6 +16,7 @@ import ./src/drawing
 import ./src/effects
 import ./src/exhaustive
 import ./src/rules
+import ./src/sampling
 import ./src/study
 
 pub type Order = study.Order
@@ -57,9 +58,11 @@ pub fn draw(study: Study, plan: Plan) -> Design fails DrawError {
     rules.has_allowed_alternative(study) and not rules.has_fair_question(study, plan.alternatives)
   }
 
-  // It only gives up if the full search did, and that had all of the plan's limit.
+  // It only gives up if the full search and the random draws did, each with all of the plan's
+  // limit.
   claim if fails :gave_up(_) {
     exhaustive.search(study, plan.alternatives, plan.search_limit) fails
+      and sampling.search(study, plan.alternatives, _, drawing.chance_limit(plan)) returned none
   }
 
   drawing.draw(study, plan)

@@ -12,9 +12,9 @@ import ./swaps
 import ./tally { Tally }
 import ./untangling
 
-// However low the `search_limit`, chance gets this many steps, which is plenty for a question that
-// a person could read.
-const min_chance_steps = 100_000
+// The first turn at finding a fair question. Chance gets this many steps however low the
+// `search_limit`, which is plenty for a question that a person could read.
+const first_turn_steps = 100_000
 
 pub data Plan {
   versions: Int,
@@ -26,8 +26,7 @@ pub data Plan {
   seed: Int,
   // How many swaps to try for each level that's shown. With 0, the questions aren't balanced.
   effort: Int = 200,
-  // How many steps to spend on finding a first fair question by chance, and then on trying them
-  // all.
+  // How many steps random draws and a full search each get, to find a first fair question.
   search_limit: Int = 20_000_000,
 }
 
@@ -56,6 +55,7 @@ pub fn draw(study: Study, plan: Plan) -> Design fails DrawError {
   claim (fails :too_small(_, _)) == not is_valid_plan(plan)
   claim if fails :gave_up(_) {
     exhaustive.search(study, plan.alternatives, plan.search_limit) fails
+      and sampling.search(study, plan.alternatives, _, chance_limit(plan)) returned none
   }
 
   claim if fails :all_forbidden { not rules.has_allowed_alternative(study) }
@@ -105,6 +105,7 @@ fn first_question(study: Study, plan: Plan, edit rng: Rng) -> Question fails Dra
   claim never fails :too_small(_, _)
   claim if fails :gave_up(_) {
     exhaustive.search(study, plan.alternatives, plan.search_limit) fails
+      and sampling.search(study, plan.alternatives, _, chance_limit(plan)) returned none
   }
 
   claim if fails :all_forbidden { not rules.has_allowed_alternative(study) }
@@ -112,19 +113,30 @@ fn first_question(study: Study, plan: Plan, edit rng: Rng) -> Question fails Dra
     rules.has_allowed_alternative(study) and not rules.has_fair_question(study, plan.alternatives)
   }
 
-  chance_steps = max(plan.search_limit, min_chance_steps)
-  if sampling.random_question(study, plan.alternatives, edit rng, chance_steps) is some(question) {
-    return question
-  }
+  // Chance can't show that a study is impossible, and the full search can get lost in one that
+  // isn't. So they take turns, with more steps each time.
+  var steps = first_turn_steps
+  loop {
+    decreases plan.search_limit - steps
+    invariant first_turn_steps <= steps <= chance_limit(plan)
 
-  finding = exhaustive.search(study, plan.alternatives, plan.search_limit) catch _ {
-    fail :gave_up(plan.search_limit)
-  }
+    if sampling.search(study, plan.alternatives, edit rng, steps) is some(question) {
+      return question
+    }
 
-  match finding {
-    :found(question) => question
-    :all_forbidden => fail :all_forbidden
-    :no_fair_question => fail :no_fair_question(plan.alternatives)
+    finding = exhaustive.search(study, plan.alternatives, min(steps, plan.search_limit)) catch _ {
+      if steps >= plan.search_limit { fail :gave_up(plan.search_limit) }
+
+      // The turn before the last is kept short, so that little of the work is done twice.
+      steps = if steps <= plan.search_limit / 100 { steps * 10 } else { plan.search_limit }
+      continue
+    }
+
+    match finding {
+      :found(question) => return question
+      :all_forbidden => fail :all_forbidden
+      :no_fair_question => fail :no_fair_question(plan.alternatives)
+    }
   }
 }
 
@@ -178,6 +190,8 @@ pub spec fn is_valid_plan(plan: Plan) -> Bool {
     and plan.effort >= 0
     and plan.search_limit >= 0
 }
+
+pub spec fn chance_limit(plan: Plan) -> Int { max(plan.search_limit, first_turn_steps) }
 
 pub spec fn has_shape(versions: [Version], plan: Plan) -> Bool {
   versions.size == plan.versions

@@ -53,9 +53,23 @@ test "two brands at several prices can fill three alternatives" {
 }
 
 test "a question that chance misses is still found" {
-  unlucky = Plan { ..plan, seed: 255 }
-  expect draw(ordered([3, 3]), Plan { ..unlucky, search_limit: 0 }) fails :gave_up(0)
-  expect draw(ordered([3, 3]), unlucky) succeeds
+  // There's just one fair question, of 12 among 144 alternatives.
+  cramped = Plan { versions: 1, questions: 1, alternatives: 12, seed: 1, effort: 0 }
+  study = study_of([(12, :best_first), (12, :worst_first)])
+  expect draw(study, Plan { ..cramped, search_limit: 0 }) fails :gave_up(0)
+  expect draw(study, Plan { ..cramped, search_limit: 1000 }) succeeds
+}
+
+test "a higher search limit gives chance more tries too" {
+  hard = Plan { versions: 1, questions: 1, alternatives: 30, seed: 1, effort: 0 }
+  expect draw(ordered([40, 40]), Plan { ..hard, search_limit: 100_000 }) fails :gave_up(_)
+  expect draw(ordered([40, 40]), hard) succeeds
+}
+
+test "with no limit to speak of, neither way of searching holds up the other" {
+  patient = Plan { ..plan, questions: 1, effort: 0, search_limit: Int.max_value() }
+  expect draw(ordered([15, 15]), Plan { ..patient, alternatives: 10 }) succeeds
+  expect draw(ordered([8, 8]), Plan { ..patient, alternatives: 9 }) fails :no_fair_question(9)
 }
 
 test "one run of bad luck doesn't get a study refused" {
