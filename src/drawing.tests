@@ -158,6 +158,31 @@ test "features that are tied together by forbidden combinations are balanced too
   expect design.pair_counts[0][1] == [[18, 0, 0], [0, 18, 0], [0, 0, 18]]
 }
 
+// Nine features of five levels, of which the last is the model. Each of these models has its own
+// level of all the other features.
+fn catalog(fixed_models: [Int]) -> Study {
+  var forbidden = List<List<(Text, Text)>>()
+  for name in ["a", "b", "c", "d", "e", "f", "g", "h"] {
+    for model in fixed_models {
+      for level in 0..5 {
+        if level != model { forbidden.push([(name, "{level}"), ("i", "{model}")]) }
+      }
+    }
+  }
+
+  unordered([5; 9], forbidden)
+}
+
+test "a feature that decides all the others is balanced, even if it's listed last" {
+  pairs = Plan { versions: 1, questions: 10, alternatives: 2, seed: 1, effort: 20 }
+  expect draw(catalog([0, 1, 2, 3, 4]), pairs).level_counts[8] == [4, 4, 4, 4, 4]
+}
+
+test "a last level that fits with anything doesn't crowd out those that fit with little" {
+  unimproved = Plan { versions: 1, questions: 200, alternatives: 2, seed: 1, effort: 0 }
+  expect draw(catalog([1, 2, 3, 4]), unimproved).level_counts[8].all(count => count >= 4)
+}
+
 test "asking for more versions leaves the first ones as they were" {
   study = ordered([3, 3, 2])
   expect draw(study, plan).versions[..2] == draw(study, Plan { ..plan, versions: 2 }).versions
