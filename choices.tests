@@ -1,7 +1,7 @@
 // Checks whole designs as a researcher would: by the names of the levels, and by counting.
 
 import random { Rng }
-import ./src/samples { Possible, possible_study, study_of, tiny_inputs }
+import ./src/samples { Possible, possible_study, study_of, tree_study, tiny_inputs }
 
 // An alternative as a respondent sees it: a (feature, level) for each feature.
 type Offer = List<(Text, Text)>
@@ -104,4 +104,12 @@ test "a study with room for many trade-offs is never refused, whatever the seed"
   study = study_of(level_counts.map(count => (count, Order.all[rng.between(1, 2)])))
   plan = Plan { versions: 1, questions: 1, alternatives, seed, effort: 0 }
   check_design(draw(study, plan), study.features, [], plan)
+}
+
+// No level is harder to fit than another, so even before any swaps, each is in 40% of the questions
+// or more.
+test "every level is shown, however the features are tied together and listed" (seed: Int) {
+  var rng = random.new(seed)
+  plan = Plan { versions: 1, questions: 40, alternatives: 2, seed, effort: 0 }
+  for counts in draw(tree_study(edit rng), plan).level_counts { expect not counts.has(0) }
 }

@@ -88,3 +88,21 @@ pub fn Possible.random_version(self, question_count: Int, edit rng: Rng) -> List
     _ => sampling.random_question(study, @question.size, edit rng) else @question,
   )
 }
+
+// A study in which any one feature's level decides all the others, through a random tree of ties.
+// Where a feature is listed says nothing about its place in the tree.
+pub fn tree_study(edit rng: Rng) -> Study {
+  features = unordered(List.filled(rng.between(2, 12), rng.between(2, 5))).features
+  tree = rng.sample(features, features.size)
+  var forbidden = List<List<(Text, Text)>>()
+  for at in 1..tree.size {
+    (parent, child) = (tree[rng.below(at)], tree[at])
+    for level, partner in rng.sample(child.levels, child.levels.size) {
+      for other in child.levels.filter(each => each != partner) {
+        forbidden.push([(parent.name, parent.levels[level]), (child.name, other)])
+      }
+    }
+  }
+
+  Study.new(features, forbidden)
+}
