@@ -174,7 +174,7 @@ fn catalog(fixed_models: [Int]) -> Study {
 }
 
 test "a feature that decides all the others is balanced, even if it's listed last" {
-  pairs = Plan { versions: 1, questions: 10, alternatives: 2, seed: 1, effort: 20 }
+  pairs = Plan { versions: 1, questions: 10, alternatives: 2, seed: 1 }
   expect draw(catalog([0, 1, 2, 3, 4]), pairs).level_counts[8] == [4, 4, 4, 4, 4]
 }
 

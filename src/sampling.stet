@@ -8,6 +8,9 @@ import ./study { Study }
 // How many draws in a row may fail to lengthen a question before it's abandoned.
 const patience = 200
 
+// Stands for a level that hasn't been drawn yet. No forbidden combination has it.
+const no_level = -1
+
 // Starts again after each run of bad luck, and only returns none when it's out of steps. That
 // doesn't mean that there's no such question.
 pub fn search(study: Study, size: Int, edit rng: Rng, step_limit: Int) -> Question? {
@@ -41,11 +44,15 @@ fn try_question(study: Study, size: Int, edit rng: Rng, edit budget: Budget) -> 
     question.size == size and rules.is_fair(study, question)
   }
 
-  var question = List<Alternative>()
+  var question = List<Alternative>(), sequence = random_sequence(study, edit rng)
   for length in 0..size {
     invariant question.size == length and rules.are_complete(study.features, question)
+    invariant length == 0 or 0 <= budget.steps_left < old budget.steps_left
+    invariant budget.steps_left <= old budget.steps_left
 
-    if not lengthen(study, edit question, size, edit rng, edit budget) { return none }
+    if not lengthen(study, edit question, size, edit sequence, edit rng, edit budget) {
+      return none
+    }
   }
 
   question
@@ -56,10 +63,14 @@ fn lengthen(
   study: Study,
   edit question: Question,
   size: Int,
+  edit sequence: List<Int>,
   edit rng: Rng,
   edit budget: Budget,
 ) -> Bool fails OutOfSteps {
   proved require question.size < size and rules.are_complete(study.features, question)
+  proved require has_each_feature(study, sequence)
+  claim has_each_feature(study, sequence)
+  claim if succeeds { 0 <= budget.steps_left < old budget.steps_left }
   claim if succeeds and result {
     question.size == old question.size + 1
       and rules.are_complete(study.features, question)
@@ -69,7 +80,7 @@ fn lengthen(
   for _ in 0..patience {
     invariant question.size == old question.size and rules.are_complete(study.features, question)
 
-    alternative = random_alternative(study, edit rng, edit budget) else continue
+    alternative = random_alternative(study, edit sequence, edit rng, edit budget) else continue
     budget.spend_on_comparing(1, question.size)
 
     // A newcomer may take one alternative's place. Otherwise an early one that's very good or very
@@ -90,22 +101,71 @@ fn lengthen(
   false
 }
 
-// Returns none if the first features' levels leave a later feature with none that's allowed.
-fn random_alternative(study: Study, edit rng: Rng, edit budget: Budget) -> Alternative?
-    fails OutOfSteps {
+// A feature that's drawn late only gets the levels that fit with those before it, so the order that
+// they were listed in mustn't be favored. With nothing forbidden, any order will do.
+fn random_sequence(study: Study, edit rng: Rng) -> List<Int> {
+  claim has_each_feature(study, result)
+
+  var sequence = List.filled_by(study.features.size, feature => feature)
+  if not study.forbidden.is_empty() { rng.shuffle(edit sequence) }
+  sequence
+}
+
+// Draws the features' levels in this sequence, and returns none if one is left with no level that's
+// allowed. That feature then goes first, so that next time the others have to fit with it.
+fn random_alternative(
+  study: Study,
+  edit sequence: List<Int>,
+  edit rng: Rng,
+  edit budget: Budget,
+) -> Alternative? fails OutOfSteps {
+  proved require has_each_feature(study, sequence)
+  claim has_each_feature(study, sequence)
+  claim if succeeds { 0 <= budget.steps_left < old budget.steps_left }
   claim if succeeds and result is some(drawn) { rules.is_complete(study.features, drawn) }
 
-  var alternative = List<Int>()
-  for at, feature in study.features {
-    var untried = List.filled_by(feature.levels.size, level => level)
-    loop {
-      if untried.is_empty() { return none }
-      budget.spend(1)
-      alternative.push(untried.swap_remove(rng.below(untried.size)))
-      if not rules.is_forbidden(study, alternative) { break }
-      alternative.truncate(at)
+  var alternative = List.filled(study.features.size, no_level)
+  for turn in 0..sequence.size {
+    invariant alternative.size == study.features.size
+    invariant every feature in sequence[..turn] {
+      0 <= alternative[feature] < study.features[feature].levels.size
+    }
+
+    if not draw_level(study, edit alternative, sequence[turn], edit rng, edit budget) {
+      sequence.insert(0, sequence.remove(turn))
+      return none
     }
   }
 
   alternative
+}
+
+// Gives the feature a level that fits with those that the alternative has so far, if there is one.
+fn draw_level(
+  study: Study,
+  edit alternative: Alternative,
+  feature: Int,
+  edit rng: Rng,
+  edit budget: Budget,
+) -> Bool fails OutOfSteps {
+  proved require 0 <= feature < study.features.size and alternative.size == study.features.size
+  claim if succeeds { 0 <= budget.steps_left < old budget.steps_left }
+  claim alternative == (old alternative).with_item_at(feature, alternative[feature])
+  claim if succeeds and result {
+    0 <= alternative[feature] < study.features[feature].levels.size
+  }
+
+  var untried = List.filled_by(study.features[feature].levels.size, level => level)
+  while not untried.is_empty() {
+    budget.spend(1)
+    alternative[feature] = untried.swap_remove(rng.below(untried.size))
+    if not rules.is_forbidden(study, alternative) { return true }
+  }
+
+  false
+}
+
+spec fn has_each_feature(study: Study, sequence: [Int]) -> Bool {
+  (every feature in sequence { 0 <= feature < study.features.size })
+    and every feature in 0..study.features.size { sequence.has(feature) }
 }

@@ -19,7 +19,7 @@ test "checking an unfair question counts against the limit" {
   // and those that fill the question take one more step to check it.
   study = study_of([(1, :unordered), (1000, :best_first)])
   var rng = random.new(1), budget = Budget.new(1000)
-  var question: Question = [[0, 0], [0, 1]]
-  expect not lengthen(study, edit question, 3, edit rng, edit budget)
+  var question: Question = [[0, 0], [0, 1]], sequence: List<Int> = [0, 1]
+  expect not lengthen(study, edit question, 3, edit sequence, edit rng, edit budget)
   expect budget.steps_left == 400
 }
