@@ -1,20 +1,35 @@
-// Reports on a study with a price in steps of a dollar, which leaves thousands of effects
-// unmeasured.
+// Reports on studies with thousands of levels, most of which a short survey leaves unmeasured.
 
 import choices { Feature, Order, Plan, Study }
+
+// Each takes a second or two. Work that grew with the cube of the levels would take over a minute.
+const time_limit = 15s
 
 fn feature(name: Str, level_count: Size, order: Order) -> Feature {
   Feature { name, levels: List.filled_by(level_count, level => "{level}"), order }
 }
 
-fn main() {
-  study = Study.new([feature("price", 3000, :best_first), feature("brand", 5, :unordered)])
+// Returns how many effects are unmeasured.
+fn draw_in_time(features: [Feature], questions: Int, alternatives: Int) -> Int {
   start = Clock.monotonic()
-  design = choices.draw(study, Plan { versions: 1, questions: 12, alternatives: 4, seed: 1 })
-  took = Clock.monotonic() - start
-  if took > 15s { panic("took {took}") }
+  plan = Plan { versions: 1, questions, alternatives, seed: 1 }
+  design = choices.draw(Study.new(features), plan)
+  if Clock.monotonic() - start > time_limit { panic("too slow") }
+  design.confounds.count(confound => confound is :unmeasured(_))
+}
 
-  // Each of the 48 alternatives has its own price.
-  unmeasured = design.confounds.count(confound => confound is :unmeasured(_))
-  if unmeasured != 3000 - 48 { panic("{unmeasured} effects are unmeasured") }
+fn main() {
+  // However the levels are divided among the features, each that's shown is shown once.
+  for feature_count in [1, 2, 10] {
+    features =
+      List.filled_by(feature_count, at => feature("{at}", 3000 / feature_count, :unordered))
+    for questions in [1, 30] {
+      unmeasured = draw_in_time(features, questions, 2)
+      if unmeasured != 3000 - feature_count * questions * 2 { panic("{unmeasured} are unmeasured") }
+    }
+  }
+
+  // A price in steps of a dollar. Each of the 48 alternatives has its own.
+  priced = [feature("price", 3000, :best_first), feature("brand", 5, :unordered)]
+  if draw_in_time(priced, 12, 4) != 3000 - 48 { panic("the wrong prices are unmeasured") }
 }
