@@ -91,13 +91,16 @@ fn BlindSpots.compare(edit self, first: [Int], second: [Int]) {
   }
 }
 
-// Whether the answers can show what one of these levels is worth against the other.
-pub fn BlindSpots.can_compare(self, feature: Int, first: Int, second: Int) -> Bool {
-  proved require 0 <= feature < @features.size
-  proved require 0 <= first < @features[feature].levels.size
-    and 0 <= second < @features[feature].levels.size
+// For each of a feature's levels, the first one that the answers can compare it with, which may be
+// itself. Two levels can be compared if every blind spot changes both by the same amount.
+pub fn BlindSpots.first_peers(self, feature: Int, level_count: Size) -> List<Int> {
+  proved require 0 <= feature < @features.size and level_count == @features[feature].levels.size
+  claim result.size == level_count
 
-  @shifts.all(shift => shift[feature][first] == shift[feature][second])
+  var firsts = Map<List<Residue>, Int>()
+  List.filled_by(level_count, level => {
+    firsts.get_or_insert(@shifts.map(shift => shift[feature][level]), level)
+  })
 }
 
 // For each independent blind spot, the levels whose worths it changes.

@@ -57,8 +57,9 @@ fn best_baseline(
   claim 0 <= result < features[feature].levels.size
 
   levels = List.filled_by(features[feature].levels.size, level => level)
+  first_peers = spots.first_peers(feature, levels.size)
   best = levels.find_min_by(level => {
-    peers = levels.count(other => spots.can_compare(feature, level, other))
+    peers = first_peers.count(first => first == first_peers[level])
     (-peers, not questions.any(question => varies_in(question, feature, level)))
   })
 

@@ -127,6 +127,21 @@ test "an effect is named exactly when it can't be measured" (seed: Int) {
   check_names(features, questions, find_confounds(features, questions))
 }
 
+test "effects are named against a level that the most others can be compared with" (seed: Int) {
+  var rng = random.new(seed)
+  level_counts = [rng.between(2, 6), 2]
+  questions = List.filled_by(rng.between(0, 5), _ => {
+    List.filled_by(2, _ => level_counts.map(count => rng.below(count)))
+  })
+
+  features = unordered(level_counts).features
+  levels = List.filled_by(level_counts[0], level => level)
+  peers =
+    levels.map(level => levels.count(other => is_measured(features, questions, 0, [level, other])))
+  named = find_confounds(features, questions).flat_map(effects_in)
+  expect named.count(effect => effect.feature == "a") == levels.size - (peers.max() else 0)
+}
+
 test "effects are grouped exactly when they stand in for each other" (seed: Int) {
   (features, questions) = random_case(seed)
   check_groups(features, questions, find_confounds(features, questions))

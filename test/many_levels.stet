@@ -2,7 +2,7 @@
 
 import choices { Feature, Order, Plan, Study }
 
-// Each takes a second or two. Work that grew with the cube of the levels would take over a minute.
+// Each takes about a second. Work that grew with the cube of the levels would take over a minute.
 const time_limit = 15s
 
 fn feature(name: Str, level_count: Size, order: Order) -> Feature {
