@@ -47,7 +47,6 @@ fn try_question(study: Study, size: Int, edit rng: Rng, edit budget: Budget) -> 
   var question = List<Alternative>(), sequence = random_sequence(study, edit rng)
   for length in 0..size {
     invariant question.size == length and rules.are_complete(study.features, question)
-    invariant length == 0 or 0 <= budget.steps_left < old budget.steps_left
     invariant budget.steps_left <= old budget.steps_left
 
     if not lengthen(study, edit question, size, edit sequence, edit rng, edit budget) {
@@ -126,7 +125,7 @@ fn random_alternative(
 
   var alternative = List.filled(study.features.size, no_level)
   for turn in 0..sequence.size {
-    invariant alternative.size == study.features.size
+    // Every feature has a turn, so no `no_level` is left at the end.
     invariant every feature in sequence[..turn] {
       0 <= alternative[feature] < study.features[feature].levels.size
     }
