@@ -5,9 +5,18 @@
   alternative is at least as good as another only "when all have a declared order". For other
   studies we take "plainly best" to mean at least as good as *all* the others in the question, where
   a feature with no order has to be at the same level. Such a question is always rejected.
+- **Should a feature with one level count as having an order?** We take "declared" literally. So one
+  fixed feature that's left `:unordered`, such as a one-year lease, turns off the rule on pairs for a
+  study whose other features are all ordered. Counting it as ordered would keep that rule, and
+  refuse some studies and questions that are accepted today.
 - **Which effects are meant?** We take them to be main effects (what one level is worth against
   another level of its feature), with the answers to all versions pooled. Interactions between
-  features aren't examined.
+  features aren't examined. Effects "can't be told apart" if none can be measured by itself, even
+  where their sum or their difference can.
+- **Should anything limit a call's time?** SPEC.md gives no sizes, so any `versions`, `questions` and
+  `effort` are accepted, and `search_limit` doesn't count the forbidden combinations that each step
+  checks. Limits would protect a program that takes plans from strangers, and turn away some large
+  studies.
 
 ## Rules that must always hold
 1. Nobody is shown an alternative with a combination that I forbade.
