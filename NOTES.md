@@ -1,22 +1,10 @@
 # Notes
 
 ## Open questions
-- **What if only some features have an order?** SPEC.md rules out every pair in which one
-  alternative is at least as good as another only "when all have a declared order". For other
-  studies we take "plainly best" to mean at least as good as *all* the others in the question, where
-  a feature with no order has to be at the same level. Such a question is always rejected.
 - **Should a feature with one level count as having an order?** We take "declared" literally. So one
   fixed feature that's left `:unordered`, such as a one-year lease, turns off the rule on pairs for a
   study whose other features are all ordered. Counting it as ordered would keep that rule, and
   refuse some studies and questions that are accepted today.
-- **Which effects are meant?** We take them to be main effects (what one level is worth against
-  another level of its feature), with the answers to all versions pooled. Interactions between
-  features aren't examined. Effects "can't be told apart" if none can be measured by itself, even
-  where their sum or their difference can.
-- **Should anything limit a call's time?** SPEC.md gives no sizes, so any `versions`, `questions` and
-  `effort` are accepted, and `search_limit` doesn't count the forbidden combinations that each step
-  checks. Limits would protect a program that takes plans from strangers, and turn away some large
-  studies.
 
 ## Rules that must always hold
 1. Nobody is shown an alternative with a combination that I forbade.
@@ -29,6 +17,12 @@
    never told that a study is impossible when it isn't.
 
 ## Other rules
+- Where a feature with several levels has no order, only an alternative that's at least as good as
+  *all* the others gets a question refused. On that feature, only the same level is as good.
+- Effects are main effects (what one level is worth against another level of its feature), with the
+  answers to all versions pooled. An effect is reported if it can't be measured by itself, even where
+  its sum with another, or their difference, can.
+- Nothing limits `versions`, `questions` or `effort`.
 - Levels and pairs are balanced within each version and over all of them, and a question repeats as
   few levels as it can. Where forbidden combinations or orders set these at odds, they're traded off,
   so the counts may be uneven.
@@ -41,8 +35,9 @@
 - A plan needs at least one version, one question and two alternatives. With an `effort` of 0, the
   questions keep the rules, but aren't improved.
 - A step of `search_limit` tries one level in one alternative, or makes 8 comparisons of alternatives.
-  Random draws and a full search take turns, which start at 100,000 steps and grow to the limit. The
-  draws go first, and get their first turn however low the limit is.
+  It counts as one however many forbidden combinations it checks. Random draws and a full search
+  take turns, which start at 100,000 steps and grow to the limit. The draws go first, and get their
+  first turn however low the limit is.
 - An order ranks all of a feature's levels, with no ties. A feature may have just one level.
 - Names are compared exactly. A study is refused if it has no features, a feature with no levels, or
   the same name for two features or for two of a feature's levels. So is a forbidden combination
