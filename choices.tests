@@ -113,3 +113,49 @@ test "every level is shown, however the features are tied together and listed" (
   plan = Plan { versions: 1, questions: 40, alternatives: 2, seed, effort: 0 }
   for counts in draw(tree_study(edit rng), plan).level_counts { expect not counts.has(0) }
 }
+
+fn apartments(leases: [Text] = ["1 year"], forbidden: [List<(Text, Text)>] = []) -> Study {
+  Study.new(
+    [
+      Feature { name: "rent", levels: ["$900", "$1,200", "$1,500"], order: :best_first },
+      Feature { name: "size", levels: ["studio", "1 bedroom", "2 bedrooms"], order: :worst_first },
+      Feature { name: "lease", levels: leases },
+    ],
+    forbidden,
+  )
+}
+
+const apartment_plan = Plan { versions: 2, questions: 12, alternatives: 3, seed: 1 }
+
+test "with a fixed lease, every two apartments are still a trade-off" {
+  drawn = draw(apartments(), apartment_plan)
+  for question in drawn.versions.flat_map(version => version) {
+    expect question.sorted() == [[0, 0, 0], [1, 1, 0], [2, 2, 0]]
+  }
+
+  expect drawn.level_counts == [[24, 24, 24], [24, 24, 24], [72]]
+  expect drawn.confounds.size == 2
+}
+
+test "a fixed feature makes no room for more alternatives" {
+  expect draw(apartments(), Plan { ..apartment_plan, alternatives: 4 }) fails :no_fair_question(4)
+
+  one_brand = study_of([(1, :unordered), (100, :best_first)])
+  expect draw(one_brand, Plan { ..apartment_plan, alternatives: 30 }) fails :no_fair_question(30)
+}
+
+fn verdict_on(study: Study, question: Question) -> Text {
+  _ = Design.review(study, [[question]]) catch e { return "{e}" }
+  "accepted"
+}
+
+test "an outclassed apartment is refused in review, unless a second lease is listed" {
+  question: Question = [[0, 1, 0], [1, 1, 0], [2, 2, 0]]
+  expect verdict_on(apartments(), question)
+    == "in question 0 of version 0, "
+      + "alternative 0 is at least as good as alternative 1 on every feature"
+
+  leases: List<Text> = ["1 year", "2 years"]
+  expect Design.review(apartments(leases), [[question]]) succeeds
+  expect Design.review(apartments(leases, [[("lease", "2 years")]]), [[question]]) succeeds
+}
