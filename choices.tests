@@ -20,6 +20,7 @@ fn has_advantage(features: [Feature], offer: Offer, other: Offer) -> Bool {
 }
 
 fn check_design(drawn: Design, features: [Feature], forbidden: [List<(Text, Text)>], plan: Plan) {
+  varied = features.filter(feature => feature.levels.size > 1)
   var shown = List<Offer>()
   for question in drawn.versions.flat_map(version => version) {
     offers = question.map(alternative => offer_of(features, alternative))
@@ -29,7 +30,7 @@ fn check_design(drawn: Design, features: [Feature], forbidden: [List<(Text, Text
       expect not forbidden.any(combination => combination.all(level => offer.has(level)))
       rivals = offers.count(other => has_advantage(features, other, offer))
       expect rivals >= 1
-      if features.all(feature => feature.order != :unordered) { expect rivals == offers.size - 1 }
+      if varied.all(feature => feature.order != :unordered) { expect rivals == offers.size - 1 }
     }
   }
 
@@ -158,4 +159,23 @@ test "an outclassed apartment is refused in review, unless a second lease is lis
   leases: List<Text> = ["1 year", "2 years"]
   expect Design.review(apartments(leases), [[question]]) succeeds
   expect Design.review(apartments(leases, [[("lease", "2 years")]]), [[question]]) succeeds
+}
+
+test "adding a fixed feature, anywhere and with any order, changes no question's verdict" (
+  seed: Int,
+) {
+  var rng = random.new(seed)
+  (features, forbidden) = tiny_inputs(edit rng)
+  at = rng.between(0, features.size)
+  fixed = Feature { name: "fixed", levels: ["always"], order: each(Order.all) }
+  study = Study.new(features, forbidden)
+  extended = Study.new(features[..at] + [fixed] + features[at..], forbidden)
+  for _ in 0..20 {
+    question = List.filled_by(rng.between(2, 3), _ => {
+      features.map(feature => rng.below(feature.levels.size))
+    })
+
+    expect verdict_on(extended, question.map(levels => levels[..at] + [0] + levels[at..]))
+      == verdict_on(study, question)
+  }
 }

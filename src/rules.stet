@@ -147,7 +147,7 @@ pub spec fn is_offer(study: Study, alternative: [Int]) -> Bool {
 // What the rules ask of each two alternatives in a question.
 pub spec fn are_compatible(features: [Feature], first: [Int], second: [Int]) -> Bool {
   first != second
-    and ((any feature in features { feature.order == :unordered })
+    and (has_matter_of_taste(features)
       or not (is_as_good(features, first, second) or is_as_good(features, second, first)))
 }
 
@@ -178,9 +178,15 @@ pub spec fn has_no_repeat(question: [Alternative]) -> Bool {
   }
 }
 
-// When all features have an order, no alternative is at least as good as another on every one.
+// Whether some feature has several levels, and no order to rank them by.
+pub spec fn has_matter_of_taste(features: [Feature]) -> Bool {
+  any feature in features { feature.levels.size > 1 and feature.order == :unordered }
+}
+
+// When every feature with several levels has an order, no alternative is at least as good as
+// another on every feature.
 pub spec fn has_trade_offs(features: [Feature], question: [Alternative]) -> Bool {
-  (any feature in features { feature.order == :unordered }) or every i, first in question {
+  has_matter_of_taste(features) or every i, first in question {
     every j, second in question { i == j or not is_as_good(features, first, second) }
   }
 }
