@@ -1,16 +1,13 @@
 # Notes
 
 ## Open questions
-- **Should a feature with one level count as having an order?** We take "declared" literally. So one
-  fixed feature that's left `:unordered`, such as a one-year lease, turns off the rule on pairs for a
-  study whose other features are all ordered. Counting it as ordered would keep that rule, and
-  refuse some studies and questions that are accepted today.
+None.
 
 ## Rules that must always hold
 1. Nobody is shown an alternative with a combination that I forbade.
 2. No question shows the same alternative twice.
-3. No question has a plainly best answer. When I've given every feature an order, no alternative is
-   even as good on every feature as one other in its question.
+3. No question has a plainly best answer. When every feature with more than one level has an order,
+   no alternative is even as good on every feature as one other in its question.
 4. The level and pair counts are exactly what I'd get by counting the questions myself.
 5. If the answers couldn't tell some effects apart, I'm told which. I'm not warned about the others.
 6. I get as many versions, questions and alternatives as I asked for, or else I'm told why not. I'm

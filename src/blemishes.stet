@@ -1,6 +1,6 @@
 // Counts what's best avoided in a version, though a small study may leave no choice: a question
 // that's asked twice, and an alternative that's outclassed by another in its question. The rules
-// only allow the second where some feature has no order.
+// only allow the second where a feature with several levels has no order.
 
 import ./checked
 import ./rules { Alternative, Question }

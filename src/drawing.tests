@@ -1,4 +1,4 @@
-import ./samples { ordered, study_of, unordered }
+import ./samples { one_allowed_brand, ordered, study_of, unordered }
 import ./study { Order }
 
 const plan = Plan { versions: 3, questions: 6, alternatives: 3, seed: 1 }
@@ -107,8 +107,7 @@ test "the search limit holds however many alternatives are asked for" {
 }
 
 test "the search limit holds where each large question is only found unfair at the end" {
-  // With just one brand, the cheapest is always plainly best.
-  study = study_of([(1, :unordered), (600, :best_first)])
+  study = one_allowed_brand(600)
   expect draw(study, Plan { ..plan, alternatives: 300, search_limit: 100_000 }) fails :gave_up(_)
 }
 

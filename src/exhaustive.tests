@@ -1,5 +1,5 @@
 import random
-import ./samples { ordered, possible_study, study_of, tiny_inputs, unordered }
+import ./samples { one_allowed_brand, ordered, possible_study, tiny_inputs, unordered }
 
 fn every_alternative(study: Study) -> List<Alternative> {
   var alternatives: List<Alternative> = [[]]
@@ -56,10 +56,10 @@ test "the search gives up only when it needs more steps than its limit" {
   expect search(unordered([16]), 16, 24) is :found(_)
   expect search(unordered([16]), 16, 23) fails OutOfSteps {}
 
-  // Going through every set of four prices takes 46 steps, and checking the full one takes two.
-  one_brand = study_of([(1, :unordered), (4, :best_first)])
-  expect search(one_brand, 4, 48) == :no_fair_question
-  expect search(one_brand, 4, 47) fails OutOfSteps {}
+  // Going through every set of four prices takes 46 steps, and trying the forbidden brand after
+  // each of the 15 that aren't full takes one more. Checking the full one takes two.
+  expect search(one_allowed_brand(4), 4, 63) == :no_fair_question
+  expect search(one_allowed_brand(4), 4, 62) fails OutOfSteps {}
 }
 
 test "the search reaches the very last alternatives" {

@@ -69,8 +69,9 @@ pub fn can_share(study: Study, first: [Int], second: [Int]) -> Bool {
   not outclasses(study.features, first, second) and not outclasses(study.features, second, first)
 }
 
+// A single level needs no ranking, so its feature counts as ordered whatever it declares.
 fn is_fully_ordered(features: [Feature]) -> Bool {
-  features.all(feature => feature.order != :unordered)
+  features.all(feature => feature.order != :unordered or feature.levels.size <= 1)
 }
 
 fn find_clash(features: [Feature], question: [Alternative]) -> Fault? {
@@ -115,7 +116,7 @@ pub fn outclasses(features: [Feature], first: [Int], second: [Int]) -> Bool {
   true
 }
 
-// The rules as SPEC.md words them. They're for claims, and call none of the code above.
+// The rules as SPEC.md and NOTES.md word them. They're for claims, and call none of the code above.
 
 pub spec fn is_fair(study: Study, question: [Alternative]) -> Bool {
   question.size >= 2

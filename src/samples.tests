@@ -26,6 +26,12 @@ pub fn ordered(level_counts: [Int], forbidden: [List<(Text, Text)>] = []) -> Stu
   study_of(level_counts.map(count => (count, Order.best_first)), forbidden)
 }
 
+// Two brands with no order, of which just the first is allowed, and some prices. So the cheapest
+// alternative is always plainly best, but that only shows once a question is full.
+pub fn one_allowed_brand(price_count: Int) -> Study {
+  study_of([(2, :unordered), (price_count, :best_first)], [[("a", "1")]])
+}
+
 // The features and forbidden combinations of a study that's small enough to search in full, and is
 // often cramped or impossible.
 pub fn tiny_inputs(edit rng: Rng) -> (List<Feature>, List<List<(Text, Text)>>) {

@@ -1,5 +1,5 @@
 import random
-import ./samples { ordered, study_of, unordered }
+import ./samples { one_allowed_brand, ordered, unordered }
 
 test "an alternative that beats all the rest doesn't shut them out" {
   var rng = random.new(1)
@@ -15,11 +15,11 @@ test "each level that's tried takes a step" (seed: Int) {
 }
 
 test "checking an unfair question counts against the limit" {
-  // With one brand, the cheapest is always plainly best. Each of the 200 draws tries two levels,
-  // and those that fill the question take one more step to check it.
-  study = study_of([(1, :unordered), (1000, :best_first)])
+  // Each of the 200 draws takes a step for each of its two levels, and one more to check the full
+  // question. With this seed, 106 of them try the forbidden brand first.
+  study = one_allowed_brand(1000)
   var rng = random.new(1), budget = Budget.new(1000)
   var question: Question = [[0, 0], [0, 1]], sequence: List<Int> = [0, 1]
   expect not lengthen(study, edit question, 3, edit sequence, edit rng, edit budget)
-  expect budget.steps_left == 400
+  expect budget.steps_left == 1000 - 200 * 3 - 106
 }
