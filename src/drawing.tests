@@ -94,6 +94,21 @@ test "an impossible study is refused, with the reason" {
   ) fails :no_fair_question(3)
 }
 
+test "a last feature with both of its levels forbidden leaves nothing allowed" {
+  level_counts = List.filled(12, 4) + [2]
+  study = unordered(level_counts, [[("m", "0")], [("m", "1")]])
+  pairs = Plan { versions: 1, questions: 4, alternatives: 2, seed: 1 }
+  expect draw(study, Plan { ..pairs, search_limit: 0 }) fails :all_forbidden
+  expect draw(study, pairs) fails :all_forbidden
+  expect draw(study, Plan { ..pairs, versions: 0 }) fails :too_small("versions", 1)
+  expect draw(unordered(level_counts, [[("m", each("0", "1"))]]), pairs) succeeds
+}
+
+test "a level is forbidden by itself even if its combination names it twice" {
+  study = unordered([2, 2], [[("b", "0"), ("b", "0")], [("b", "1")]])
+  expect draw(study, Plan { ..plan, search_limit: 0 }) fails :all_forbidden
+}
+
 test "a search that's cut short doesn't call the study impossible" {
   expect draw(ordered([3, 3]), Plan { ..plan, alternatives: 4, search_limit: 10 }) fails :gave_up(
     10
