@@ -58,6 +58,11 @@ pub fn draw(study: Study, plan: Plan) -> Design fails DrawError {
     rules.has_allowed_alternative(study) and not rules.has_fair_question(study, plan.alternatives)
   }
 
+  // A feature with no level left is always noticed, wherever it's listed and whatever the limit.
+  claim if drawing.is_valid_plan(plan) and rules.has_forbidden_feature(study) {
+    fails :all_forbidden
+  }
+
   // It only gives up if the full search and the random draws did, each with all of the plan's
   // limit.
   claim if fails :gave_up(_) {

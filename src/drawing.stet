@@ -63,6 +63,8 @@ pub fn draw(study: Study, plan: Plan) -> Design fails DrawError {
     rules.has_allowed_alternative(study) and not rules.has_fair_question(study, plan.alternatives)
   }
 
+  claim if is_valid_plan(plan) and rules.has_forbidden_feature(study) { fails :all_forbidden }
+
   check_plan(plan)
   var rng = random.new(plan.seed)
   spare = first_question(study, plan, edit rng)

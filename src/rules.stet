@@ -140,6 +140,17 @@ pub spec fn has_allowed_alternative(study: Study) -> Bool {
   any alternative: Alternative { is_offer(study, alternative) }
 }
 
+// Whether each level of some feature is forbidden by a combination of just that level.
+pub spec fn has_forbidden_feature(study: Study) -> Bool {
+  any at, feature in study.features {
+    every level in 0..feature.levels.size {
+      any combination in study.forbidden {
+        every setting in combination { setting.feature == at and setting.level == level }
+      }
+    }
+  }
+}
+
 // Whether the alternative may be shown at all.
 pub spec fn is_offer(study: Study, alternative: [Int]) -> Bool {
   is_complete(study.features, alternative) and is_allowed(study, alternative)
