@@ -11,7 +11,8 @@ None.
 4. The level and pair counts are exactly what I'd get by counting the questions myself.
 5. If the answers couldn't tell some effects apart, I'm told which. I'm not warned about the others.
 6. I get as many versions, questions and alternatives as I asked for, or else I'm told why not. I'm
-   never told that a study is impossible when it isn't.
+   never told that a study is impossible when it isn't, and the reason that I'm given is the right
+   one.
 
 ## Other rules
 - Where a feature with several levels has no order, only an alternative that's at least as good as
@@ -31,6 +32,7 @@ None.
 - The order of the questions, and of each one's alternatives, is random.
 - A plan needs at least one version, one question and two alternatives. With an `effort` of 0, the
   questions keep the rules, but aren't improved.
+- A plan that's `:too_small` is refused as that, even if its study is impossible too.
 - A step of `search_limit` tries one level in one alternative, or makes 8 comparisons of alternatives.
   It counts as one however many forbidden combinations it checks. Random draws and a full search
   take turns, which start at 100,000 steps and grow to the limit. The draws go first, and get their

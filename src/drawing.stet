@@ -7,6 +7,7 @@ import ./draft { Draft }
 import ./exhaustive
 import ./rules { Question }
 import ./sampling
+import ./shortages
 import ./study { Study }
 import ./swaps
 import ./tally { Tally }
@@ -66,6 +67,8 @@ pub fn draw(study: Study, plan: Plan) -> Design fails DrawError {
   claim if is_valid_plan(plan) and rules.has_forbidden_feature(study) { fails :all_forbidden }
 
   check_plan(plan)
+  if shortages.has_no_level_left(study) { fail :all_forbidden }
+
   var rng = random.new(plan.seed)
   spare = first_question(study, plan, edit rng)
 

@@ -143,11 +143,13 @@ pub spec fn has_allowed_alternative(study: Study) -> Bool {
 // Whether each level of some feature is forbidden by a combination of just that level.
 pub spec fn has_forbidden_feature(study: Study) -> Bool {
   any at, feature in study.features {
-    every level in 0..feature.levels.size {
-      any combination in study.forbidden {
-        every setting in combination { setting.feature == at and setting.level == level }
-      }
-    }
+    every level in 0..feature.levels.size { forbids_level(study, at, level) }
+  }
+}
+
+pub spec fn forbids_level(study: Study, feature: Int, level: Int) -> Bool {
+  any combination in study.forbidden {
+    every setting in combination { setting.feature == feature and setting.level == level }
   }
 }
 

@@ -1,0 +1,29 @@
+// Spots the studies that are plainly short of alternatives. A search can take too long to show it.
+
+import ./rules { Alternative }
+import ./study { Study }
+
+// Whether each level of some feature is forbidden by itself.
+pub fn has_no_level_left(study: Study) -> Bool {
+  claim result == rules.has_forbidden_feature(study)
+  claim if result { not rules.has_allowed_alternative(study) }
+
+  prove every alternative: Alternative {
+    if rules.is_offer(study, alternative) {
+      every at, level in alternative { not rules.forbids_level(study, at, level) }
+    }
+  }
+
+  any at, feature in study.features {
+    every level in 0..feature.levels.size { is_forbidden_alone(study, at, level) }
+  }
+}
+
+// A combination may name the same level more than once.
+fn is_forbidden_alone(study: Study, feature: Int, level: Int) -> Bool {
+  claim result == rules.forbids_level(study, feature, level)
+
+  study.forbidden.any(combination => {
+    combination.all(setting => setting.feature == feature and setting.level == level)
+  })
+}
