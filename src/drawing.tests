@@ -109,6 +109,34 @@ test "a level is forbidden by itself even if its combination names it twice" {
   expect draw(study, Plan { ..plan, search_limit: 0 }) fails :all_forbidden
 }
 
+const one_question = Plan { versions: 1, questions: 1, alternatives: 2, seed: 1 }
+
+test "a question can have every alternative that exists, and no more" {
+  study = unordered([3, 3, 3])
+  expect draw(study, Plan { ..one_question, alternatives: 28 }) fails :no_fair_question(28)
+  expect draw(study, Plan { ..one_question, alternatives: 28, questions: 0 }) fails :too_small(_, _)
+
+  everything: Question = List.filled_by(27, at => [at / 9, at / 3 % 3, at % 3])
+  expect draw(study, Plan { ..one_question, alternatives: 27 }).versions[0][0].sorted()
+    == everything
+}
+
+test "a plan with too many alternatives is told if nothing is allowed at all" {
+  study = unordered([2, 2], every_pair("a", "b"))
+  expect draw(study, Plan { ..one_question, alternatives: 5 }) fails :all_forbidden
+}
+
+// Forbids all four pairs of two yes-or-no features.
+fn every_pair(first: Str, second: Str) -> List<List<(Text, Text)>> {
+  List.filled_by(4, at => [(Text(first), "{at / 2}"), (Text(second), "{at % 2}")])
+}
+
+test "counting the alternatives doesn't overflow" {
+  most = Plan { ..one_question, alternatives: Int.max_value() }
+  expect draw(unordered([4; 12]), most) fails :no_fair_question(9_223_372_036_854_775_807)
+  expect draw(unordered([2; 70]), one_question) succeeds
+}
+
 test "a search that's cut short doesn't call the study impossible" {
   expect draw(ordered([3, 3]), Plan { ..plan, alternatives: 4, search_limit: 10 }) fails :gave_up(
     10
