@@ -179,3 +179,30 @@ test "adding a fixed feature, anywhere and with any order, changes no question's
       == verdict_on(study, question)
   }
 }
+
+fn oversized_plan(features: [Feature], edit rng: Rng) -> Plan {
+  var existing = 1
+  for feature in features { existing *= feature.levels.size }
+
+  alternatives = [existing + 1, existing + rng.between(2, 1000), Int.max_value()][rng.below(3)]
+  Plan { versions: 1, questions: 1, alternatives, seed: rng.below(1000) }
+}
+
+test "a plan with more alternatives than exist is refused, however low the search limit" (
+  seed: Int,
+) {
+  var rng = random.new(seed)
+  study = possible_study(edit rng).study()
+  plan = Plan { ..oversized_plan(study.features, edit rng), search_limit: each(0, 1000) }
+  expect draw(study, plan) fails :no_fair_question(asked) and asked == plan.alternatives
+}
+
+// The full search often gets lost in these, even on its way to one alternative.
+test "a plan with more alternatives than exist is refused, however the features are tied" (
+  seed: Int,
+) {
+  var rng = random.new(seed)
+  study = tree_study(edit rng)
+  plan = oversized_plan(study.features, edit rng)
+  expect draw(study, plan) fails :no_fair_question(_)
+}
