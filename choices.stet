@@ -64,10 +64,15 @@ pub fn draw(study: Study, plan: Plan) -> Design fails DrawError {
   }
 
   // It only gives up if the full search and the random draws did, each with all of the plan's
-  // limit.
+  // limit. If the plan has more alternatives than exist, they only had to find one that's allowed.
   claim if fails :gave_up(_) {
-    exhaustive.search(study, plan.alternatives, plan.search_limit) fails
-      and sampling.search(study, plan.alternatives, _, drawing.chance_limit(plan)) returned none
+    if plan.alternatives > rules.alternative_count(study.features) {
+      exhaustive.has_alternative(study, plan.search_limit) fails
+        and sampling.finds_alternative(study, _, drawing.chance_limit(plan)) returned false
+    } else {
+      exhaustive.search(study, plan.alternatives, plan.search_limit) fails
+        and sampling.search(study, plan.alternatives, _, drawing.chance_limit(plan)) returned none
+    }
   }
 
   drawing.draw(study, plan)

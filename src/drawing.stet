@@ -55,8 +55,13 @@ pub fn draw(study: Study, plan: Plan) -> Design fails DrawError {
   claim if succeeds { result.study == study and has_shape(result.versions, plan) }
   claim (fails :too_small(_, _)) == not is_valid_plan(plan)
   claim if fails :gave_up(_) {
-    exhaustive.search(study, plan.alternatives, plan.search_limit) fails
-      and sampling.search(study, plan.alternatives, _, chance_limit(plan)) returned none
+    if plan.alternatives > rules.alternative_count(study.features) {
+      exhaustive.has_alternative(study, plan.search_limit) fails
+        and sampling.finds_alternative(study, _, chance_limit(plan)) returned false
+    } else {
+      exhaustive.search(study, plan.alternatives, plan.search_limit) fails
+        and sampling.search(study, plan.alternatives, _, chance_limit(plan)) returned none
+    }
   }
 
   claim if fails :all_forbidden { not rules.has_allowed_alternative(study) }
@@ -70,6 +75,11 @@ pub fn draw(study: Study, plan: Plan) -> Design fails DrawError {
   if shortages.has_no_level_left(study) { fail :all_forbidden }
 
   var rng = random.new(plan.seed)
+  if shortages.has_too_few_alternatives(study, plan.alternatives) {
+    if not is_any_allowed(study, plan, edit rng) { fail :all_forbidden }
+    fail :no_fair_question(plan.alternatives)
+  }
+
   spare = first_question(study, plan, edit rng)
 
   // Each version makes up for what those before it showed too little of, or couldn't measure.
@@ -130,10 +140,7 @@ fn first_question(study: Study, plan: Plan, edit rng: Rng) -> Question fails Dra
     }
 
     finding = exhaustive.search(study, plan.alternatives, min(steps, plan.search_limit)) catch _ {
-      if steps >= plan.search_limit { fail :gave_up(plan.search_limit) }
-
-      // The turn before the last is kept short, so that little of the work is done twice.
-      steps = if steps <= plan.search_limit / 100 { steps * 10 } else { plan.search_limit }
+      steps = next_turn(steps, plan.search_limit)
       continue
     }
 
@@ -143,6 +150,40 @@ fn first_question(study: Study, plan: Plan, edit rng: Rng) -> Question fails Dra
       :no_fair_question => fail :no_fair_question(plan.alternatives)
     }
   }
+}
+
+// The two searches take turns here too, but one allowed alternative is all that they need.
+fn is_any_allowed(study: Study, plan: Plan, edit rng: Rng) -> Bool fails DrawError {
+  proved require is_valid_plan(plan)
+  claim if succeeds { result == rules.has_allowed_alternative(study) }
+  claim if fails {
+    fails :gave_up(_)
+      and exhaustive.has_alternative(study, plan.search_limit) fails
+      and sampling.finds_alternative(study, _, chance_limit(plan)) returned false
+  }
+
+  var steps = first_turn_steps
+  loop {
+    decreases plan.search_limit - steps
+    invariant first_turn_steps <= steps <= chance_limit(plan)
+
+    if sampling.finds_alternative(study, edit rng, steps) { return true }
+
+    return exhaustive.has_alternative(study, min(steps, plan.search_limit)) catch _ {
+      steps = next_turn(steps, plan.search_limit)
+      continue
+    }
+  }
+}
+
+// How many steps the next turn gets. Gives up if this one had the whole limit.
+fn next_turn(steps: Int, search_limit: Int) -> Int fails DrawError {
+  proved require steps >= first_turn_steps
+
+  if steps >= search_limit { fail :gave_up(search_limit) }
+
+  // The turn before the last is kept short, so that little of the work is done twice.
+  if steps <= search_limit / 100 { steps * 10 } else { search_limit }
 }
 
 // Where fair questions are so rare that a draw misses, the spare one stands in.

@@ -131,6 +131,20 @@ fn every_pair(first: Str, second: Str) -> List<List<(Text, Text)>> {
   List.filled_by(4, at => [(Text(first), "{at / 2}"), (Text(second), "{at % 2}")])
 }
 
+test "a plan with too many alternatives only gives up while it's unknown if any is allowed" {
+  // Chance can't show that nothing is allowed, and the full search takes 9 steps to.
+  study = unordered([2, 2], every_pair("a", "b"))
+  oversized = Plan { ..one_question, alternatives: 5 }
+  expect draw(study, Plan { ..oversized, search_limit: 8 }) fails :gave_up(8)
+  expect draw(study, Plan { ..oversized, search_limit: 9 }) fails :all_forbidden
+
+  // This one takes it more than a first turn.
+  longer = unordered(List.filled(7, 4) + [2, 2], every_pair("h", "i"))
+  most = Plan { ..one_question, alternatives: Int.max_value() }
+  expect draw(longer, Plan { ..most, search_limit: 100_000 }) fails :gave_up(100_000)
+  expect draw(longer, Plan { ..most, search_limit: Int.max_value() }) fails :all_forbidden
+}
+
 test "counting the alternatives doesn't overflow" {
   most = Plan { ..one_question, alternatives: Int.max_value() }
   expect draw(unordered([4; 12]), most) fails :no_fair_question(9_223_372_036_854_775_807)
@@ -144,8 +158,9 @@ test "a search that's cut short doesn't call the study impossible" {
 }
 
 test "the search limit holds however many alternatives are asked for" {
-  study = each(unordered([4; 12]), ordered([4; 12]))
-  alternatives = each(100_000, Int.max_value())
+  (level_counts, alternatives) =
+    each((List.filled(12, 4), 100_000), (List.filled(32, 4), Int.max_value()))
+  study = each(unordered(level_counts), ordered(level_counts))
   expect draw(study, Plan { ..plan, alternatives, search_limit: 1000 }) fails :gave_up(1000)
 }
 

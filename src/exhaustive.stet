@@ -64,6 +64,14 @@ pub fn search(study: Study, size: Int, step_limit: Int) -> Finding fails OutOfSt
   if is_any_allowed { :no_fair_question } else { :all_forbidden }
 }
 
+// Whether any alternative is allowed. It stops at the first.
+pub fn has_alternative(study: Study, step_limit: Int) -> Bool fails OutOfSteps {
+  claim if succeeds { result == rules.has_allowed_alternative(study) }
+
+  var budget = Budget.new(step_limit), candidate = List<Int>()
+  advance(study, edit candidate, edit budget)
+}
+
 // Moves on to the next allowed alternative in dictionary order, or returns false if there's none.
 // An empty one comes before all the others.
 fn advance(study: Study, edit alternative: Alternative, edit budget: Budget) -> Bool

@@ -153,6 +153,14 @@ pub spec fn forbids_level(study: Study, feature: Int, level: Int) -> Bool {
   }
 }
 
+// What the features' numbers of levels multiply to.
+pub spec fn alternative_count(features: [Feature]) -> Int {
+  claim result >= 0
+
+  last = features.last() else return 1
+  alternative_count(features[..features.size - 1]) * last.levels.size
+}
+
 // Whether the alternative may be shown at all.
 pub spec fn is_offer(study: Study, alternative: [Int]) -> Bool {
   is_complete(study.features, alternative) and is_allowed(study, alternative)

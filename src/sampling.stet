@@ -27,6 +27,20 @@ pub fn search(study: Study, size: Int, edit rng: Rng, step_limit: Int) -> Questi
   }
 }
 
+// Looks for just one allowed alternative, and only returns false when it's out of steps.
+pub fn finds_alternative(study: Study, edit rng: Rng, step_limit: Int) -> Bool {
+  claim if result { rules.has_allowed_alternative(study) }
+
+  var budget = Budget.new(step_limit), sequence = random_sequence(study, edit rng)
+  loop {
+    decreases budget.steps_left
+    invariant has_each_feature(study, sequence)
+
+    drawn = random_alternative(study, edit sequence, edit rng, edit budget) catch _ { return false }
+    if drawn is not none { return true }
+  }
+}
+
 // Makes just one try, and returns none after a run of bad luck.
 pub fn random_question(study: Study, size: Int, edit rng: Rng) -> Question? {
   proved require size >= 1
@@ -121,7 +135,7 @@ fn random_alternative(
   proved require has_each_feature(study, sequence)
   claim has_each_feature(study, sequence)
   claim if succeeds { 0 <= budget.steps_left < old budget.steps_left }
-  claim if succeeds and result is some(drawn) { rules.is_complete(study.features, drawn) }
+  claim if succeeds and result is some(drawn) { rules.is_offer(study, drawn) }
 
   var alternative = List.filled(study.features.size, no_level)
   for turn in 0..sequence.size {
@@ -129,6 +143,8 @@ fn random_alternative(
     invariant every feature in sequence[..turn] {
       0 <= alternative[feature] < study.features[feature].levels.size
     }
+
+    invariant turn == 0 or rules.is_allowed(study, alternative)
 
     if not draw_level(study, edit alternative, sequence[turn], edit rng, edit budget) {
       sequence.insert(0, sequence.remove(turn))
@@ -152,6 +168,7 @@ fn draw_level(
   claim alternative == (old alternative).with_item_at(feature, alternative[feature])
   claim if succeeds and result {
     0 <= alternative[feature] < study.features[feature].levels.size
+      and rules.is_allowed(study, alternative)
   }
 
   var untried = List.filled_by(study.features[feature].levels.size, level => level)

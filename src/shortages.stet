@@ -1,7 +1,9 @@
 // Spots the studies that are plainly short of alternatives. A search can take too long to show it.
 
-import ./rules { Alternative }
-import ./study { Study }
+part proofs/shortages
+
+import ./rules { Alternative, Question }
+import ./study { Feature, Study }
 
 // Whether each level of some feature is forbidden by itself.
 pub fn has_no_level_left(study: Study) -> Bool {
@@ -26,4 +28,22 @@ fn is_forbidden_alone(study: Study, feature: Int, level: Int) -> Bool {
   study.forbidden.any(combination => {
     combination.all(setting => setting.feature == feature and setting.level == level)
   })
+}
+
+// Whether a question of this size needs more alternatives than exist, even counting forbidden ones.
+pub fn has_too_few_alternatives(study: Study, size: Int) -> Bool {
+  claim result == (size > rules.alternative_count(study.features))
+  claim if result { not rules.has_fair_question(study, size) }
+
+  proof questions_are_no_larger(study, size)
+  var count = 1
+  for at, feature in study.features {
+    invariant count == rules.alternative_count(study.features[..at])
+
+    // A count that's too large for an Int is more than any size.
+    proof count_only_grows(study.features, at + 1)
+    count = count.checked_mul(feature.levels.size) else return false
+  }
+
+  size > count
 }
