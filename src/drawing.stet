@@ -45,8 +45,8 @@ DrawError is Shown {
       :all_forbidden => "every possible alternative has a forbidden combination"
       :no_fair_question(alternatives) =>
         "no {alternatives} alternatives make a fair question: show fewer, or allow more levels"
-      :gave_up(limit) =>
-        "found no fair question in {limit} steps: show fewer alternatives, or raise 'search_limit'"
+      :gave_up(limit) => "found no fair question in {limit} steps: "
+        + "show fewer alternatives, forbid less, or raise 'search_limit'"
     }
   }
 }

@@ -157,6 +157,14 @@ test "a search that's cut short doesn't call the study impossible" {
   )
 }
 
+test "giving up comes with advice" {
+  cramped = Plan { ..one_question, alternatives: 26, search_limit: 0 }
+  expect draw(ordered([30, 30]), cramped) fails :gave_up(0)
+  expect "{DrawError.gave_up(0)}"
+    == "found no fair question in 0 steps: "
+      + "show fewer alternatives, forbid less, or raise 'search_limit'"
+}
+
 test "the search limit holds however many alternatives are asked for" {
   (level_counts, alternatives) =
     each((List.filled(12, 4), 100_000), (List.filled(32, 4), Int.max_value()))
