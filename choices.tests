@@ -136,6 +136,9 @@ test "with a fixed lease, every two apartments are still a trade-off" {
 
   expect drawn.level_counts == [[24, 24, 24], [24, 24, 24], [72]]
   expect drawn.confounds.size == 2
+  expect "{drawn.confounds[0]}"
+    == "none of these can be measured by itself: "
+      + "rent '$1,200' (against '$900'), size '1 bedroom' (against 'studio')"
 }
 
 test "a fixed feature makes no room for more alternatives" {
@@ -205,4 +208,11 @@ test "a plan with more alternatives than exist is refused, however the features 
   study = tree_study(edit rng)
   plan = oversized_plan(study.features, edit rng)
   expect draw(study, plan) fails :no_fair_question(_)
+}
+
+test "two brands that a question compares aren't said to be indistinguishable" {
+  study = Study.new([Feature { name: "brand", levels: ["A", "B", "C", "D"] }])
+  reviewed = Design.review(study, [[[[0], [1]], [[2], [3]]]])
+  expect reviewed.confounds.map(confound => "{confound}")
+    == ["none of these can be measured by itself: brand 'C' (against 'A'), brand 'D' (against 'A')"]
 }
