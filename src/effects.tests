@@ -127,6 +127,37 @@ test "an effect is named exactly when it can't be measured" (seed: Int) {
   check_names(features, questions, find_confounds(features, questions))
 }
 
+// Goes by the words alone, as a researcher would. Words that it doesn't know count as false.
+fn is_true(features: [Feature], questions: [Question], warning: Str) -> Bool {
+  if warning.strip_prefix("no question measures ") is some(effect) {
+    (setting, _) = read_effect(features, effect)
+    return rank_of(differences(questions, [setting])) == 0
+  }
+
+  effects = warning.strip_prefix("none of these can be measured by itself: ") else return false
+  effects.split(',').all(effect => {
+    (setting, baseline) = read_effect(features, effect)
+    not is_measured(features, questions, setting.feature, [setting.level, baseline.level])
+  })
+}
+
+// Returns the level and the baseline in words such as "a '1' (against '0')".
+fn read_effect(features: [Feature], words: Str) -> (Setting, Setting) {
+  [feature, level, " (against ", baseline, ")"] = words.split('\'').list() else panic("no effect")
+  (
+    setting_named(features, feature.trim(), level),
+    setting_named(features, feature.trim(), baseline),
+  )
+}
+
+test "every warning is true, as it's worded" (seed: Int) {
+  (features, questions) = random_case(seed)
+  for confound in find_confounds(features, questions) {
+    warning = "{confound}"
+    expect is_true(features, questions, warning)
+  }
+}
+
 test "effects are named against a level that the most others can be compared with" (seed: Int) {
   var rng = random.new(seed)
   level_counts = [rng.between(2, 6), 2]
