@@ -292,7 +292,7 @@ test "just enough questions measure every effect, and one fewer is reported" (se
 test "effects that the forbidden combinations tie together are named" {
   study = unordered([2, 3, 2], [[("a", "0"), ("c", "1")], [("a", "1"), ("c", "0")]])
   expect draw(study, plan).confounds.map(confound => "{confound}")
-    == ["can't be told apart: a '1' (against '0'), c '1' (against '0')"]
+    == ["none of these can be measured by itself: a '1' (against '0'), c '1' (against '0')"]
 }
 
 test "no level tends to come first, even where one question has to be used again and again" {

@@ -22,7 +22,8 @@ Confound is Shown {
   fn text(self) -> Text {
     match self {
       :unmeasured(effect) => "no question measures {effect}"
-      :entangled(effects) => "can't be told apart: {effects.map(each => "{each}").join(", ")}"
+      :entangled(effects) =>
+        "none of these can be measured by itself: {effects.map(each => "{each}").join(", ")}"
     }
   }
 }

@@ -13,7 +13,7 @@ test "nothing is named when every effect can be measured" {
 
 test "two features that always change together can't be told apart" {
   expect report([2, 2, 2], [[[0, 0, 0], [1, 1, 0]], [[0, 0, 1], [1, 1, 0]]])
-    == ["can't be told apart: a '1' (against '0'), b '1' (against '0')"]
+    == ["none of these can be measured by itself: a '1' (against '0'), b '1' (against '0')"]
 }
 
 test "a feature that only differs between questions isn't measured, however balanced it is" {
@@ -25,24 +25,26 @@ test "a first level that's never shown is the one that's named" {
   expect report([3], [[[1], [2]]]) == ["no question measures a '0' (against '1')"]
   expect report([3, 2], [[[1, 0], [2, 1]]]) == [
     "no question measures a '0' (against '1')",
-    "can't be told apart: a '2' (against '1'), b '1' (against '0')",
+    "none of these can be measured by itself: a '2' (against '1'), b '1' (against '0')",
   ]
 }
 
 test "two first levels that only come together are the ones that are named" {
   expect report([3, 3], [[[0, 0], [1, 1], [1, 2], [2, 1]]])
-    == ["can't be told apart: a '0' (against '1'), b '0' (against '1')"]
+    == ["none of these can be measured by itself: a '0' (against '1'), b '0' (against '1')"]
 }
 
 test "three effects can be entangled though no two of them are" {
-  expect report([2, 2, 2], [[[0, 0, 0], [1, 0, 1], [0, 1, 1]]])
-    == ["can't be told apart: a '1' (against '0'), b '1' (against '0'), c '1' (against '0')"]
+  expect report([2, 2, 2], [[[0, 0, 0], [1, 0, 1], [0, 1, 1]]]) == [
+    "none of these can be measured by itself: "
+      + "a '1' (against '0'), b '1' (against '0'), c '1' (against '0')",
+  ]
 }
 
 test "separate confounds are named separately" {
   expect report([2, 2, 2, 2], [[[0, 0, 0, 0], [1, 0, 1, 0], [1, 1, 1, 1]]]) == [
-    "can't be told apart: a '1' (against '0'), c '1' (against '0')",
-    "can't be told apart: b '1' (against '0'), d '1' (against '0')",
+    "none of these can be measured by itself: a '1' (against '0'), c '1' (against '0')",
+    "none of these can be measured by itself: b '1' (against '0'), d '1' (against '0')",
   ]
 }
 
