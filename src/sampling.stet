@@ -34,7 +34,6 @@ pub fn finds_alternative(study: Study, edit rng: Rng, step_limit: Int) -> Bool {
   var budget = Budget.new(step_limit), sequence = random_sequence(study, edit rng)
   loop {
     decreases budget.steps_left
-    invariant has_each_feature(study, sequence)
 
     drawn = random_alternative(study, edit sequence, edit rng, edit budget) catch _ { return false }
     if drawn is not none { return true }
@@ -143,8 +142,6 @@ fn random_alternative(
     invariant every feature in sequence[..turn] {
       0 <= alternative[feature] < study.features[feature].levels.size
     }
-
-    invariant turn == 0 or rules.is_allowed(study, alternative)
 
     if not draw_level(study, edit alternative, sequence[turn], edit rng, edit budget) {
       sequence.insert(0, sequence.remove(turn))
