@@ -18,14 +18,15 @@ None.
 - Where a feature with several levels has no order, only an alternative that's at least as good as
   *all* the others gets a question refused. On that feature, only the same level is as good.
 - Effects are main effects (what one level is worth against another level of its feature), with the
-  answers to all versions pooled. An effect is reported if it can't be measured by itself, even where
-  its sum with another, or their difference, can.
+  answers to all versions pooled. An effect is reported if it can't be measured by itself, even
+  where its sum with another, or their difference, can.
 - Nothing limits `versions`, `questions` or `effort`.
 - Levels and pairs are balanced within each version and over all of them, and a question repeats as
   few levels as it can. Where forbidden combinations or orders set these at odds, they're traded off,
   so the counts may be uneven.
-- Ahead of balance, a version avoids asking a question twice. Where some feature has no order, it
-  also avoids an alternative that one other beats on every feature. A small study may still get both.
+- Ahead of balance, a version avoids asking a question twice. Where a feature with several levels
+  has no order, it also avoids an alternative that one other beats on every feature. A small study
+  may still get both.
 - Ahead of all those, a swap is made if it lets more effects be told apart. That's a search, so a
   confound that's reported isn't always unavoidable.
 - Asking for more versions, with the same seed, leaves the first ones as they were.

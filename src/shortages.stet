@@ -35,7 +35,7 @@ pub fn has_too_few_alternatives(study: Study, size: Int) -> Bool {
   claim result == (size > rules.alternative_count(study.features))
   claim if result { not rules.has_fair_question(study, size) }
 
-  proof questions_are_no_larger(study, size)
+  proof fair_questions_fit(study, size)
   var count = 1
   for at, feature in study.features {
     invariant count == rules.alternative_count(study.features[..at])

@@ -1,6 +1,7 @@
 // What a researcher supplies: features, their levels and orders, and forbidden combinations.
 
-// Says whether everyone would rank a feature's levels in the order that they're listed.
+// Says whether everyone would rank a feature's levels in the order that they're listed. A feature
+// with just one level counts as having an order, whatever it says here.
 pub type Order = unordered | best_first | worst_first
 
 pub data Feature { name: Text, levels: List<Text>, order: Order = :unordered }

@@ -29,17 +29,17 @@ proof fn numbers_differ(features: [Feature], first: [Int], second: [Int]) {
   }
 }
 
-proof fn questions_are_no_larger(study: Study, size: Int) {
+proof fn fair_questions_fit(study: Study, size: Int) {
   claim if rules.has_fair_question(study, size) { size <= rules.alternative_count(study.features) }
 
   prove every question: Question {
     if rules.is_fair(study, question) { question.size <= rules.alternative_count(study.features) }
   } by {
-    if rules.is_fair(study, question) { question_is_no_larger(study.features, question) }
+    if rules.is_fair(study, question) { distinct_alternatives_fit(study.features, question) }
   }
 }
 
-proof fn question_is_no_larger(features: [Feature], question: [Alternative]) {
+proof fn distinct_alternatives_fit(features: [Feature], question: [Alternative]) {
   require rules.are_complete(features, question), rules.has_no_repeat(question)
   claim question.size <= rules.alternative_count(features)
 
@@ -65,6 +65,7 @@ proof fn question_is_no_larger(features: [Feature], question: [Alternative]) {
   )
 }
 
+// So once the first few features overflow the count, the rest can't bring it back.
 proof fn count_only_grows(features: [Feature], length: Int) {
   require 0 <= length <= features.size, every feature in features { feature.levels.size > 0 }
   claim rules.alternative_count(features[..length]) <= rules.alternative_count(features)
