@@ -1,7 +1,9 @@
 # Notes
 
 ## Open questions
-None.
+- Does "no more repeats of a question than it had" limit each question, or only a version's total?
+  Sharpening takes the stricter reading, which satisfies both. A version that asked one question
+  three times can't trade that for two other questions twice each, even if that would be sharper.
 
 ## Rules that must always hold
 1. Nobody is shown an alternative with a combination that I forbade.
@@ -13,6 +15,14 @@ None.
 6. I get as many versions, questions and alternatives as I asked for, or else I'm told why not. I'm
    never told that a study is impossible when it isn't, and the reason that I'm given is the right
    one.
+7. Sharpening never makes a design worse: every comparison that it measured is still measured, and
+   the largest of their errors is no larger.
+8. I never get an error for a comparison that can't be measured, and I'm never told that too few
+   respondents are enough.
+9. Errors are right to four significant digits, or else I'm refused. Guesses never change which
+   comparisons are measurable.
+10. Sharpening doesn't make a version duller. No question is repeated more often than it was, and no
+    more questions have an alternative that's at least as good as another on every feature.
 
 ## Other rules
 - Where a feature with several levels has no order, only an alternative that's at least as good as
@@ -44,3 +54,12 @@ None.
   that's empty, has an unknown name, or has two levels of one feature.
 - An effect is named against its feature's first level, unless more levels can be compared with
   another one, or the first is never measured.
+- Guesses cover all of a feature's levels, and have to follow its order, even at a level that's
+  forbidden.
+- A bad number of respondents, target or effort is refused first, then a bad guess, then a
+  comparison that no respondents could measure, and then guesses that are too extreme. An effort of
+  0 doesn't excuse the guesses.
+- A design with no versions measures nothing. A study with no comparisons needs one respondent.
+- Sharpening only uses levels that the design already shows. A question may only have an alternative
+  that's at least as good as another if the question in its place had one. If nothing better is
+  found, the questions come back unchanged.
