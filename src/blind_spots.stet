@@ -33,15 +33,27 @@ pub fn BlindSpots.with_baselines(features: [Feature], baselines: [Int]) -> Blind
   proved require baselines.size == features.size
   claim result.features == features
 
-  no_change: Shift = features.map(feature => List<Residue>.filled(feature.levels.size, 0))
-  var shifts = List<Shift>()
+  var settings = List<Setting>()
   for at, feature in features {
     for level in 0..feature.levels.size {
-      if level == baselines[at] { continue }
-      var shift = copy no_change
-      shift[at][level] = 1
-      shifts.push(shift)
+      if level != baselines[at] { settings.push(Setting { feature: at, level }) }
     }
+  }
+
+  BlindSpots.of_levels(features, settings)
+}
+
+// Only these levels' worths are unknown.
+pub fn BlindSpots.of_levels(features: [Feature], settings: [Setting]) -> BlindSpots {
+  proved require every setting in settings { study.is_setting_of(features, setting) }
+  claim result.features == features
+
+  no_change: Shift = features.map(feature => List<Residue>.filled(feature.levels.size, 0))
+  var shifts = List<Shift>()
+  for setting in settings {
+    var shift = copy no_change
+    shift[setting.feature][setting.level] = 1
+    shifts.push(shift)
   }
 
   BlindSpots { shifts, features: proof_only(features) }
@@ -118,6 +130,21 @@ pub fn BlindSpots.levels(self) -> List<List<Setting>> {
     }
 
     settings
+  })
+}
+
+// For each independent blind spot, a level that no other one changes. If these levels' worths were
+// known, no blind spot would be left.
+pub fn BlindSpots.own_levels(self) -> List<Setting> {
+  levels = @levels()
+  var counts = Map<Setting, Int>()
+  for settings in levels {
+    for setting in settings { counts.increment(setting) }
+  }
+
+  levels.map(settings => {
+    settings.first_where(setting => counts.get(setting) == 1)
+      else panic("each blind spot has a level of its own")
   })
 }
 

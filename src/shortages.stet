@@ -22,7 +22,7 @@ pub fn has_no_level_left(study: Study) -> Bool {
 }
 
 // A combination may name the same level more than once.
-fn is_forbidden_alone(study: Study, feature: Int, level: Int) -> Bool {
+pub fn is_forbidden_alone(study: Study, feature: Int, level: Int) -> Bool {
   claim result == rules.forbids_level(study, feature, level)
 
   study.forbidden.any(combination => {
