@@ -1,0 +1,153 @@
+// How uncertain the worths would be, if they were all estimated together from some answers. That's
+// the inverse of the multinomial logit model's information matrix.
+
+import ./comparisons { Pair }
+import ./design { Version }
+import ./guesses { Worths }
+import ./matrix { Matrix }
+import ./rules { Question }
+import ./study { Feature, Setting }
+import ./wide { Wide }
+
+// The most that a worth's variance, multiplied by the number of answers, may be. Rounding grows
+// with that product, and at this size it may take 20 or so of a Wide's 32 digits.
+const max_variance_per_answer = 1e20
+
+// By [feature][level], the level's row in the matrix. A level whose worth is held fixed has none.
+type Slots = List<List<Int?>>
+
+pub type Covariance {
+  slots: Slots,
+  matrix: Matrix,
+  pub readonly features: ProofOnly<List<Feature>>,
+}
+  claim are_slots(@slots, @features, @matrix.size)
+
+// The respondents are dealt the versions in turn. Each unknown starts with `prior` information.
+// Returns none if some unknown is measured too weakly for the result to be trusted.
+pub fn Covariance.new(
+  features: [Feature],
+  worths: Worths,
+  unknowns: [Setting],
+  versions: [Version],
+  respondents: Int,
+  prior: F64 = 0.0,
+) -> Covariance? {
+  proved require guesses.fits(worths, features) and respondents >= 0
+  proved require every setting in unknowns { study.is_setting_of(features, setting) }
+  proved require every version in versions { rules.are_well_formed(features, version) }
+  claim if result is some(covariance) { covariance.features == features }
+
+  slots = slots_of(features, unknowns)
+  var information = Matrix.diagonal(unknowns.size, prior), answers = 0.0
+  for at, version in versions {
+    share = F64(respondents / versions.size) + F64(Int(at < respondents % versions.size))
+    answers += share * F64(version.size)
+    for question in version {
+      add_question(edit information, features, slots, worths, question, share)
+    }
+  }
+
+  matrix = try information.inverse()
+  for at in 0..matrix.size {
+    if not matrix.at(at, at).high * answers <= max_variance_per_answer { return none }
+  }
+
+  Covariance { slots, matrix, features: proof_only(features) }
+}
+
+// The covariance of two levels' worths.
+pub fn Covariance.between(self, first: Setting, second: Setting) -> Wide {
+  proved require study.is_setting_of(@features, first) and study.is_setting_of(@features, second)
+
+  row = @slots[first.feature][first.level] else return Wide(0.0)
+  column = @slots[second.feature][second.level] else return Wide(0.0)
+  @matrix.at(row, column)
+}
+
+// The standard error of the difference between two levels' worths.
+pub fn Covariance.error(self, pair: Pair) -> F64 {
+  proved require comparisons.is_pair_of(@features, pair)
+
+  earlier = Setting { feature: pair.feature, level: pair.earlier }
+  later = Setting { feature: pair.feature, level: pair.later }
+  own = @between(earlier, earlier).plus(@between(later, later))
+  own.minus(@between(earlier, later)).minus(@between(later, earlier)).root()
+}
+
+fn slots_of(features: [Feature], unknowns: [Setting]) -> Slots {
+  proved require every setting in unknowns { study.is_setting_of(features, setting) }
+  claim are_slots(result, features, unknowns.size)
+
+  var slots = features.map(feature => List<Int?>.filled(feature.levels.size, none))
+  for at, setting in unknowns {
+    invariant are_slots(slots, features, unknowns.size)
+
+    slots[setting.feature][setting.level] = at
+  }
+
+  slots
+}
+
+// Each two alternatives add the outer product of their difference, weighted by both their chances.
+// That equals the usual formula, but doesn't subtract nearly equal numbers when a chance is near 1.
+fn add_question(
+  edit information: Matrix,
+  features: [Feature],
+  slots: Slots,
+  worths: Worths,
+  question: Question,
+  respondents: F64,
+) {
+  proved require are_slots(slots, features, information.size) and guesses.fits(worths, features)
+  proved require rules.are_complete(features, question)
+  claim information.size == old information.size
+
+  chances = guesses.relative_chances(worths, question)
+  var total = Wide(0.0)
+  for chance in chances { total = total.plus(Wide(chance)) }
+
+  scale = Wide(respondents).over(total.times(total))
+  for later in 1..question.size {
+    for earlier in 0..later {
+      weight = scale.times(Wide(chances[earlier])).times(Wide(chances[later]))
+      terms = difference(features, slots, question[earlier], question[later])
+      for (row, row_sign) in terms {
+        for (column, column_sign) in terms {
+          information.add(
+            row,
+            column,
+            if row_sign == column_sign { weight } else { weight.negated() },
+          )
+        }
+      }
+    }
+  }
+}
+
+// The slots of the levels that only the first alternative has, with 1, and only the second,
+// with -1.
+fn difference(features: [Feature], slots: Slots, first: [Int], second: [Int]) -> List<(Int, Int)> {
+  proved require guesses.fits(slots, features)
+  proved require rules.is_complete(features, first) and rules.is_complete(features, second)
+  claim every (slot, _) in result {
+    any own in slots { own.has(slot) }
+  }
+
+  var terms = List<(Int, Int)>()
+  for feature, own in slots {
+    if first[feature] == second[feature] { continue }
+    if own[first[feature]] is some(slot) { terms.push((slot, 1)) }
+    if own[second[feature]] is some(slot) { terms.push((slot, -1)) }
+  }
+
+  terms
+}
+
+spec fn are_slots(slots: Slots, features: [Feature], size: Int) -> Bool {
+  guesses.fits(slots, features) and every own in slots {
+    every slot in own {
+      if slot is some(row) { 0 <= row < size }
+    }
+  }
+}
