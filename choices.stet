@@ -3,6 +3,8 @@
 // Describe the features with `Study.new`, and pass that to `draw` with a `Plan`. The `Design` that
 // it returns has the questions, their counts, and any effects that couldn't be told apart. To get
 // the same report on other questions, call `Design.review`.
+//
+// For any design, `standard_errors` says how precisely it measures the levels.
 
 pub module
 
@@ -10,11 +12,14 @@ pub module
 must only panic explicitly
 
 import ./src/checked
+import ./src/comparisons
 import ./src/counts
 import ./src/design
 import ./src/drawing
 import ./src/effects
 import ./src/exhaustive
+import ./src/guesses as guessing
+import ./src/precision
 import ./src/rules
 import ./src/sampling
 import ./src/study
@@ -38,6 +43,13 @@ pub type Fault = rules.Fault
 
 pub type Plan = drawing.Plan
 pub type DrawError = drawing.DrawError
+
+pub type Guess = guessing.Guess
+pub type BadGuess = guessing.BadGuess
+pub type GuessFault = guessing.GuessFault
+pub type Comparison = comparisons.Comparison
+pub type StandardError = precision.StandardError
+pub type PrecisionError = precision.PrecisionError
 
 // Draws the questionnaires that the plan asks for.
 pub fn draw(study: Study, plan: Plan) -> Design fails DrawError {
@@ -76,4 +88,31 @@ pub fn draw(study: Study, plan: Plan) -> Design fails DrawError {
   }
 
   drawing.draw(study, plan)
+}
+
+// Each comparison's standard error, when this many respondents are dealt the versions in turn.
+pub fn standard_errors(
+  design: Design,
+  respondents: Int,
+  guesses: [Guess] = [],
+) -> List<StandardError> fails BadGuess | PrecisionError {
+  claim terminates
+
+  claim (fails :too_few_respondents) == (respondents < 1)
+  claim if respondents >= 1 {
+    (fails BadGuess { .. }) == not guessing.are_valid_guesses(design.study.features, guesses)
+  }
+
+  // Each comparison is listed by its names. It gets a number exactly if the versions that are
+  // answered measure it, which has nothing to do with the guesses.
+  claim if succeeds {
+    pairs = comparisons.pairs_of(design.study)
+    coverage = precision.coverage_of(design.study, design.versions, respondents)
+    result.size == pairs.size and every at, pair in pairs {
+      result[at].comparison == comparisons.name_of(design.study.features, pair)
+        and (result[at].value is not none) == coverage.measures(pair)
+    }
+  }
+
+  precision.standard_errors(design, respondents, guesses)
 }

@@ -1,0 +1,93 @@
+// Says how precisely some respondents would measure each of a study's comparisons.
+
+import ./comparisons { Comparison, Pair }
+import ./covariance { Covariance }
+import ./coverage { Coverage }
+import ./design { Design, Version }
+import ./guesses { BadGuess, Guess, Worths }
+import ./rules
+import ./study { Study }
+
+// The value is none if the comparison is unmeasurable.
+pub data StandardError { comparison: Comparison, value: F64? }
+
+StandardError is Shown {
+  fn text(self) -> Text {
+    if @value is some(error) { "{@comparison}: {error}" } else { "{@comparison}: unmeasurable" }
+  }
+}
+
+pub type PrecisionError = too_few_respondents | too_extreme
+
+PrecisionError is Shown {
+  fn text(self) -> Text {
+    match self {
+      :too_few_respondents => "there has to be at least 1 respondent"
+      :too_extreme => "the guesses make some choices so certain that the errors can't be "
+        + "worked out to four digits: guess worths that are closer together"
+    }
+  }
+}
+
+// A study with its comparisons and the guessed worths, by which any of its designs can be judged.
+pub type Model {
+  pub readonly study: Study,
+  pub readonly pairs: List<Pair>,
+  pub readonly worths: Worths,
+}
+  claim every pair in @pairs { comparisons.is_pair_of(@study.features, pair) }
+  claim guesses.fits(@worths, @study.features)
+
+pub fn Model.new(study: Study, given: [Guess]) -> Model fails BadGuess {
+  claim succeeds == guesses.are_valid_guesses(study.features, given)
+  claim if succeeds {
+    result.study == study and result.pairs == comparisons.pairs_of(study)
+  }
+
+  worths = guesses.worths_of(study.features, given)
+  Model { study, pairs: comparisons.pairs_of(study), worths }
+}
+
+// The error of each of the pairs, or none for one that isn't measured.
+pub fn Model.errors(self, versions: [Version], respondents: Int) -> List<F64?>
+    fails PrecisionError {
+  proved require design.are_all_fair(@study, versions) and respondents >= 0
+  claim if fails { fails :too_extreme }
+  claim if succeeds { result.size == @pairs.size }
+  claim if succeeds {
+    every at, pair in @pairs {
+      (result[at] is not none) == coverage_of(@study, versions, respondents).measures(pair)
+    }
+  }
+
+  coverage = coverage_of(@study, versions, respondents)
+
+  // With no number to give, no guess is too extreme.
+  if not @pairs.any(pair => coverage.measures(pair)) { return List.filled(@pairs.size, none) }
+
+  answered = versions[..min(respondents, versions.size)]
+  covariance = Covariance.new(@study.features, @worths, coverage.unknowns, answered, respondents)
+    else fail :too_extreme
+  @pairs.map(pair => if coverage.measures(pair) { covariance.error(pair) } else { none })
+}
+
+// What these respondents would measure. With too few of them, the last versions go unanswered.
+pub fn coverage_of(study: Study, versions: [Version], respondents: Int) -> Coverage {
+  proved require design.are_all_fair(study, versions) and respondents >= 0
+  claim result.features == study.features
+
+  answered = versions[..min(respondents, versions.size)]
+  Coverage.new(study.features, answered.flat_map(version => version))
+}
+
+pub fn standard_errors(design: Design, respondents: Int, given: [Guess]) -> List<StandardError>
+    fails BadGuess | PrecisionError {
+  if respondents < 1 { fail :too_few_respondents }
+
+  model = Model.new(design.study, given)
+  errors = model.errors(design.versions, respondents)
+  List.filled_by(errors.size, at => {
+    comparison = comparisons.name_of(design.study.features, model.pairs[at])
+    StandardError { comparison, value: errors[at] }
+  })
+}
