@@ -4,7 +4,8 @@
 // it returns has the questions, their counts, and any effects that couldn't be told apart. To get
 // the same report on other questions, call `Design.review`.
 //
-// For any design, `standard_errors` says how precisely it measures the levels.
+// For any design, `standard_errors` says how precisely it measures the levels, and
+// `respondents_needed` says how many people it takes.
 
 pub module
 
@@ -20,6 +21,7 @@ import ./src/effects
 import ./src/exhaustive
 import ./src/guesses as guessing
 import ./src/precision
+import ./src/respondents as counting
 import ./src/rules
 import ./src/sampling
 import ./src/study
@@ -115,4 +117,25 @@ pub fn standard_errors(
   }
 
   precision.standard_errors(design, respondents, guesses)
+}
+
+// The fewest respondents with whom every comparison has an error no greater than the target.
+pub fn respondents_needed(design: Design, target: F64, guesses: [Guess] = []) -> Int
+    fails BadGuess | PrecisionError {
+  claim terminates
+
+  claim (fails :bad_target) == not target > 0.0
+
+  claim if succeeds { 1 <= result <= 1_000_000_000 }
+
+  // The number is enough, by the errors that `standard_errors` reports, and one fewer isn't.
+  claim if succeeds and standard_errors(design, result, guesses) returns errors {
+    precision.are_within(precision.values_of(errors), target)
+  }
+
+  claim if succeeds and standard_errors(design, result - 1, guesses) returns errors {
+    not precision.are_within(precision.values_of(errors), target)
+  }
+
+  counting.needed(design, target, guesses)
 }

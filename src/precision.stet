@@ -17,12 +17,20 @@ StandardError is Shown {
   }
 }
 
-pub type PrecisionError = too_few_respondents | too_extreme
+pub type PrecisionError =
+  | too_few_respondents
+  | bad_target
+  | unmeasurable(Comparison)
+  | over_a_billion
+  | too_extreme
 
 PrecisionError is Shown {
   fn text(self) -> Text {
     match self {
       :too_few_respondents => "there has to be at least 1 respondent"
+      :bad_target => "the target error has to be above 0"
+      :unmeasurable(comparison) => "no number of respondents could measure {comparison}"
+      :over_a_billion => "the target needs over a billion respondents"
       :too_extreme => "the guesses make some choices so certain that the errors can't be "
         + "worked out to four digits: guess worths that are closer together"
     }
@@ -71,6 +79,16 @@ pub fn Model.errors(self, versions: [Version], respondents: Int) -> List<F64?>
   @pairs.map(pair => if coverage.measures(pair) { covariance.error(pair) } else { none })
 }
 
+// The largest error among the pairs that are measured, or 0 if none is.
+pub fn largest(errors: [F64?]) -> F64 {
+  var most = 0.0
+  for error in errors {
+    if error is some(value) { most = max(most, value) }
+  }
+
+  most
+}
+
 // What these respondents would measure. With too few of them, the last versions go unanswered.
 pub fn coverage_of(study: Study, versions: [Version], respondents: Int) -> Coverage {
   proved require design.are_all_fair(study, versions) and respondents >= 0
@@ -82,6 +100,13 @@ pub fn coverage_of(study: Study, versions: [Version], respondents: Int) -> Cover
 
 pub fn standard_errors(design: Design, respondents: Int, given: [Guess]) -> List<StandardError>
     fails BadGuess | PrecisionError {
+  claim if succeeds {
+    respondents >= 1
+      and Model.new(design.study, given) returns model
+      and model.errors(design.versions, respondents) returns errors
+      and identical(errors, values_of(result))
+  }
+
   if respondents < 1 { fail :too_few_respondents }
 
   model = Model.new(design.study, given)
@@ -90,4 +115,12 @@ pub fn standard_errors(design: Design, respondents: Int, given: [Guess]) -> List
     comparison = comparisons.name_of(design.study.features, model.pairs[at])
     StandardError { comparison, value: errors[at] }
   })
+}
+
+// For claims.
+
+pub spec fn values_of(errors: [StandardError]) -> [F64?] { errors.map(error => error.value) }
+
+pub spec fn are_within(errors: [F64?], target: F64) -> Bool {
+  every error in errors { error is some(value) and value <= target }
 }
