@@ -5,7 +5,8 @@
 // the same report on other questions, call `Design.review`.
 //
 // For any design, `standard_errors` says how precisely it measures the levels, and
-// `respondents_needed` says how many people it takes.
+// `respondents_needed` says how many people it takes. `sharpen` changes its questions so that it
+// takes fewer.
 
 pub module
 
@@ -24,6 +25,7 @@ import ./src/precision
 import ./src/respondents as counting
 import ./src/rules
 import ./src/sampling
+import ./src/sharpening
 import ./src/study
 
 pub type Order = study.Order
@@ -138,4 +140,32 @@ pub fn respondents_needed(design: Design, target: F64, guesses: [Guess] = []) ->
   }
 
   counting.needed(design, target, guesses)
+}
+
+// Searches for questions that need fewer respondents, by lowering the largest error that the design
+// has with one respondent for each version. `effort` is how many changes to try for each
+// alternative.
+pub fn sharpen(design: Design, seed: Int, guesses: [Guess] = [], effort: Int = 200) -> Design
+    fails BadGuess | PrecisionError {
+  claim terminates
+
+  claim (fails :negative_effort) == (effort < 0)
+  claim if succeeds and effort == 0 { result.versions == design.versions }
+
+  // Each version keeps its shape, and gets no more repeats and no more dull questions.
+  claim if succeeds {
+    result.study == design.study
+      and sharpening.are_no_duller(design.study.features, result.versions, design.versions)
+  }
+
+  // If anything changes, all that was measured still is, and the largest of its errors is no
+  // larger.
+  claim if succeeds
+      and result.versions != design.versions
+      and standard_errors(design, design.versions.size, guesses) returns before
+      and standard_errors(result, design.versions.size, guesses) returns after {
+    sharpening.is_no_worse(precision.values_of(after), precision.values_of(before))
+  }
+
+  sharpening.sharpen(design, seed, guesses, effort)
 }

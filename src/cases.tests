@@ -34,6 +34,19 @@ pub fn price_and_brand() -> Design {
   Design.review(study, [[[[0, 0], [1, 1]], [[0, 1], [1, 0]]]])
 }
 
+pub fn apartments() -> Design {
+  study = Study.new(
+    [
+      Feature { name: "rent", levels: ["$900", "$1,200", "$1,500"], order: :best_first },
+      Feature { name: "size", levels: ["studio", "1 bedroom", "2 bedrooms"], order: :worst_first },
+      Feature { name: "area", levels: ["harbor", "hill", "center"] },
+    ],
+    [[("rent", "$900"), ("size", "2 bedrooms")]],
+  )
+
+  drawing.draw(study, Plan { versions: 4, questions: 8, alternatives: 3, seed: 1 })
+}
+
 pub fn plans() -> Design {
   study = Study.new(
     [

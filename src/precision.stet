@@ -20,6 +20,7 @@ StandardError is Shown {
 pub type PrecisionError =
   | too_few_respondents
   | bad_target
+  | negative_effort
   | unmeasurable(Comparison)
   | over_a_billion
   | too_extreme
@@ -29,6 +30,7 @@ PrecisionError is Shown {
     match self {
       :too_few_respondents => "there has to be at least 1 respondent"
       :bad_target => "the target error has to be above 0"
+      :negative_effort => "the effort has to be at least 0"
       :unmeasurable(comparison) => "no number of respondents could measure {comparison}"
       :over_a_billion => "the target needs over a billion respondents"
       :too_extreme => "the guesses make some choices so certain that the errors can't be "

@@ -55,6 +55,7 @@ pub fn Revision.replace(edit self, at: Int, take question: Question) {
   claim @questions == (old @questions).with_item_at(at, old question)
 
   gone = @questions[at].sorted()
+  prove times_asked(@questions, gone) >= 1
   edit left = @copies.get(gone) else never
   left -= 1
   if left == 0 { _ = @copies.swap_remove(gone) }

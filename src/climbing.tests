@@ -1,0 +1,43 @@
+import ./covariance { Covariance }
+import ./design { Version }
+import ./samples { tree_study, unordered }
+
+test "the score is near the largest variance, and nearer with more focus" {
+  expect score_of([3.0, 4.0], 1) == 5.0
+  expect 4.0 < score_of([4.0, 4.0, 1.0], 8) < 4.02
+  expect score_of([4.0, 3.9], 4) < score_of([4.0, 4.0], 4)
+}
+
+// Climbs with the given levels, and watches the comparisons among them.
+fn climbed(study: Study, levels: [List<Int>], version: Version, seed: Int) -> Version {
+  model = Model.new(study, [])
+  unknowns = coverage.all_but_baselines(levels)
+  pairs = model.pairs.filter(pair => {
+    levels[pair.feature].has(pair.earlier) and levels[pair.feature].has(pair.later)
+  })
+
+  covariance = Covariance.new(study.features, model.worths, unknowns, [version], 1, 1e-4)
+    else panic("it has an inverse")
+  var forecast = Forecast.new(study.features, covariance, unknowns, pairs)
+  var revision = Revision.new(study, version), rng = random.new(seed)
+  for _ in 0..100 {
+    climb(edit revision, edit forecast, model, levels, 4, edit rng)
+  }
+
+  revision.version()
+}
+
+test "a lopsided version is evened out, using only the levels that it may" (seed: Int) {
+  version = climbed(unordered([4]), [[0, 1, 3]], [[[0], [1]], [[0], [1]], [[0], [3]]], seed)
+  expect version.map(question => question.sorted()).sorted() == [[[0], [1]], [[0], [3]], [[1], [3]]]
+}
+
+test "a question can change even if each feature decides all the others" (seed: Int) {
+  var rng = random.new(seed)
+  study = tree_study(edit rng)
+  levels = study.features.map(feature => List.filled_by(feature.levels.size, level => level))
+  question = sampling.search(study, 2, edit rng, 100_000) else panic("it's possible")
+  expect List.filled_by(2000, _ => varied(study, levels, question, 0, edit rng)).any(tried => {
+    tried is some(other) and other != question and rules.find_fault(study, other) is none
+  })
+}

@@ -1,0 +1,107 @@
+import ./cases { apartments, brands, guess, plans, price_and_brand, ragged }
+import ./drawing { Plan }
+import ./respondents { needed }
+import ./rules { Question }
+import ./samples { unordered }
+import ./textbook { random_guesses }
+
+fn repeats_in(version: Version) -> Int {
+  version.size - Set.of(version.map(question => question.sorted())).size
+}
+
+fn dull_count(features: [Feature], version: Version) -> Int {
+  version.count(question => {
+    question.any(first => question.count(other => rules.outclasses(features, first, other)) > 1)
+  })
+}
+
+test "the apartments need far fewer respondents once they're sharpened" {
+  design = apartments()
+  given = [guess("rent", [0.0, -1.0, -2.0]), guess("size", [0.0, 1.0, 2.0])]
+  expect needed(design, 0.1, given) == 248
+  expect needed(sharpen(design, 1, given, 200), 0.1, given) <= 155
+  expect sharpen(design, 1, given, 0).versions == design.versions
+}
+
+test "the plans need far fewer too, with no dull questions and a report of their own" {
+  sharp = sharpen(plans(), 1, [], 200)
+  expect needed(sharp, 0.1, []) <= 140
+  for version in sharp.versions {
+    expect repeats_in(version) == 0 and dull_count(sharp.study.features, version) == 0
+  }
+
+  expect Design.review(sharp.study, sharp.versions) == sharp
+}
+
+test "the seed decides the questions" {
+  design = apartments()
+  expect sharpen(design, 1, [], 3).versions == sharpen(design, 1, [], 3).versions
+  expect sharpen(design, 1, [], 3).versions != sharpen(design, 2, [], 3).versions
+}
+
+test "a negative effort is refused, and so are bad or extreme guesses with any effort" {
+  expect sharpen(price_and_brand(), 1, [], -1) fails :negative_effort
+
+  effort = each(0, 1)
+  expect sharpen(price_and_brand(), 1, [guess("price", [0.0])], effort) fails BadGuess {
+    feature: "price",
+    fault: :wrong_count(2),
+  }
+
+  version: Version = [[[0, 0, 0, 0], [0, 0, 0, 1]], [[0, 0, 0, 0], [1, 1, 1, 0]]]
+  given = ["a", "b", "c"].map(name => guess(name, [-10.0, 10.0]))
+  expect sharpen(
+    Design.review(unordered([2, 2, 2, 2]), [version]),
+    1,
+    given,
+    effort,
+  ) fails :too_extreme
+}
+
+test "a design that can't be bettered, or measures nothing, comes back unchanged" {
+  perfect: Version = [[[0], [1]], [[2], [1]], [[0], [2]]]
+  designs: List<List<Version>> = [[perfect], [[], []], []]
+  for versions in designs {
+    expect sharpen(brands(3, versions), 1, [], 20).versions == versions
+  }
+}
+
+test "a design with confounds is sharpened for what it measures" {
+  // The first two features always change together, and the third hardly changes at all.
+  tied: Question = [[0, 0, 0], [1, 1, 0]]
+  design = Design.review(unordered([2, 2, 2]), [[tied, tied, tied, [[0, 0, 0], [1, 1, 1]]]])
+  errors = precision.standard_errors(sharpen(design, 1, [], 200), 1, [])
+  expect errors[2].value == 1.0
+}
+
+test "a design is sharpened even if its guesses are nearly too extreme" {
+  study = unordered([2, 2, 2, 2])
+  design = drawing.draw(study, Plan { versions: 1, questions: 8, alternatives: 2, seed: 1 })
+  given = study.features.map(feature => guess(feature.name, [-10.0, 10.0]))
+  expect needed(design, 100.0, given) fails :over_a_billion
+  expect needed(sharpen(design, 1, given, 200), 100.0, given) < 15_000
+}
+
+test "by the textbook, no design is made worse, and none is made duller" (seed: Int) {
+  var rng = random.new(seed)
+  design = ragged(edit rng)
+  features = design.study.features
+  given = random_guesses(features, [0.0, 1.0, 5.0][rng.below(3)], edit rng)
+  sharp = sharpen(design, seed, given, rng.between(1, 10))
+  expect Design.review(design.study, sharp.versions) == sharp
+  expect sharp.versions.size == design.versions.size
+  for at, version in sharp.versions {
+    original = design.versions[at]
+    expect version.map(question => question.size) == original.map(question => question.size)
+    expect repeats_in(version) <= repeats_in(original)
+    expect dull_count(features, version) <= dull_count(features, original)
+  }
+
+  before = textbook.errors_of(design, design.versions.size, given)
+  after = textbook.errors_of(sharp, design.versions.size, given)
+  for at, error in before {
+    if error is not none {
+      expect after[at] is some(value) and value <= precision.largest(before)
+    }
+  }
+}
