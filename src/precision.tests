@@ -90,6 +90,18 @@ test "guesses at the ends of their range get errors, unless together they're too
   expect standard_errors(Design.review(study, [[lopsided]]), 1, given) succeeds
 }
 
+test "rounding doesn't build up over thousands of versions, even near the limit" {
+  study = samples.unordered([2, 2, 2])
+  given = [guess("a", [-7.3, 7.3]), guess("b", [-7.4, 7.5]), guess("c", [-7.7, 7.3])]
+  version: Version = [[[1, 0, 0], [0, 1, 0]], [[1, 0, 0], [0, 0, 1]], [[0, 0, 0], [1, 1, 1]]]
+  expected = textbook.errors_of(Design.review(study, [version]), 1, given)
+  errors = standard_errors(Design.review(study, List.filled(10_000, version)), 10_000, given)
+  for at, error in errors {
+    alone = expected[at] else panic("it's measured")
+    expect alone > 1e9 and (error.value else 0.0).is_near(alone / 100.0, alone / 100.0 * 1e-9)
+  }
+}
+
 fn check_against_textbook(design: Design, respondents: Int, given: [Guess]) {
   expected = textbook.errors_of(design, respondents, given)
   errors = standard_errors(design, respondents, given) catch :too_extreme {
