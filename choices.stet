@@ -130,6 +130,8 @@ pub fn respondents_needed(design: Design, target: F64, guesses: [Guess] = []) ->
 
   claim if succeeds { 1 <= result <= 1_000_000_000 }
 
+  claim if succeeds { standard_errors(design, result, guesses) never fails }
+
   // The number is enough, by the errors that `standard_errors` reports, and one fewer isn't.
   claim if succeeds and standard_errors(design, result, guesses) returns errors {
     precision.are_within(precision.values_of(errors), target)
@@ -156,6 +158,10 @@ pub fn sharpen(design: Design, seed: Int, guesses: [Guess] = [], effort: Int = 2
   claim if succeeds {
     result.study == design.study
       and sharpening.are_no_duller(design.study.features, result.versions, design.versions)
+  }
+
+  claim if succeeds and result.versions != design.versions {
+    standard_errors(result, design.versions.size, guesses) never fails :too_extreme
   }
 
   // If anything changes, all that was measured still is, and the largest of its errors is no

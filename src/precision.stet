@@ -109,6 +109,12 @@ pub fn standard_errors(design: Design, respondents: Int, given: [Guess]) -> List
       and identical(errors, values_of(result))
   }
 
+  claim if fails :too_extreme {
+    respondents >= 1
+      and Model.new(design.study, given) returns model
+      and model.errors(design.versions, respondents) fails
+  }
+
   if respondents < 1 { fail :too_few_respondents }
 
   model = Model.new(design.study, given)

@@ -141,3 +141,21 @@ test "extreme guesses get nine digits too, or are refused for being past the lim
   given = random_guesses(study.features, 10.0, edit rng)
   check_against_textbook(Design.review(study, [version]), 1, given)
 }
+
+test "each refusal says what's wrong" {
+  refusals: List<PrecisionError> = [
+    :too_few_respondents,
+    :bad_target,
+    :negative_effort,
+    :over_a_billion,
+    :too_extreme,
+  ]
+  expect refusals.map(refusal => "{refusal}") == [
+    "there has to be at least 1 respondent",
+    "the target error has to be above 0",
+    "the effort has to be at least 0",
+    "the target needs over a billion respondents",
+    "the guesses make some choices so certain that the errors can't be "
+      + "worked out to four digits: guess worths that are closer together",
+  ]
+}

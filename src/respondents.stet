@@ -10,6 +10,7 @@ const max_respondents = 1_000_000_000
 pub fn needed(design: Design, target: F64, given: [Guess]) -> Int fails BadGuess | PrecisionError {
   claim (fails :bad_target) == not target > 0.0
   claim if succeeds { 1 <= result <= max_respondents }
+  claim if succeeds { precision.standard_errors(design, result, given) never fails }
   claim if succeeds and precision.standard_errors(design, result, given) returns errors {
     precision.are_within(precision.values_of(errors), target)
   }
@@ -33,7 +34,10 @@ pub fn needed(design: Design, target: F64, given: [Guess]) -> Int fails BadGuess
 fn fewest(model: Model, versions: [Version], target: F64) -> Int fails PrecisionError {
   proved require design.are_all_fair(model.study, versions)
   claim if fails { fails :too_extreme or fails :over_a_billion }
-  claim if succeeds { 1 <= result <= max_respondents }
+  claim if succeeds {
+    1 <= result <= max_respondents and model.errors(versions, result) never fails
+  }
+
   claim if succeeds and model.errors(versions, result) returns errors {
     precision.are_within(errors, target)
   }
@@ -74,6 +78,7 @@ fn is_enough(model: Model, versions: [Version], respondents: Int, target: F64) -
     fails PrecisionError {
   proved require design.are_all_fair(model.study, versions) and respondents >= 0
   claim if fails { fails :too_extreme }
+  claim if succeeds and result { model.errors(versions, respondents) never fails }
   claim if succeeds and model.errors(versions, respondents) returns errors {
     result == precision.are_within(errors, target)
   }

@@ -24,6 +24,10 @@ pub fn sharpen(original: Design, seed: Int, given: [Guess], effort: Int) -> Desi
       and are_no_duller(original.study.features, result.versions, original.versions)
   }
 
+  claim if succeeds and result.versions != original.versions {
+    precision.standard_errors(result, original.versions.size, given) never fails :too_extreme
+  }
+
   claim if succeeds and effort == 0 { result.versions == original.versions }
   claim if succeeds
       and result.versions != original.versions
@@ -51,6 +55,7 @@ fn sharpest(
   claim design.are_all_fair(model.study, result)
   claim are_no_duller(model.study.features, result, versions)
   claim if effort == 0 { result == versions }
+  claim if result != versions { model.errors(result, versions.size) never fails }
   claim if result != versions and model.errors(result, versions.size) returns after {
     is_no_worse(after, before)
   }
@@ -66,6 +71,7 @@ fn sharpest(
     invariant are_revisions_of(revisions, model, versions)
     invariant design.are_all_fair(model.study, best)
     invariant are_no_duller(model.study.features, best, versions)
+    invariant if best != versions { model.errors(best, versions.size) never fails }
     invariant if best != versions and model.errors(best, versions.size) returns after {
       is_no_worse(after, before)
     }
