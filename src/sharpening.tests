@@ -2,6 +2,7 @@ import ./cases { apartments, brands, guess, plans, price_and_brand, ragged }
 import ./drawing { Plan }
 import ./respondents { needed }
 import ./rules { Question }
+import ./sampling
 import ./samples { unordered }
 import ./textbook { random_guesses }
 
@@ -82,6 +83,16 @@ test "a design is sharpened even if its guesses are nearly too extreme" {
   expect needed(sharpen(design, 1, given, 200), 100.0, given) < 15_000
 }
 
+fn check_no_worse(design: Design, sharp: Design, given: [Guess]) {
+  before = textbook.errors_of(design, design.versions.size, given)
+  after = textbook.errors_of(sharp, design.versions.size, given)
+  for at, error in before {
+    if error is not none {
+      expect after[at] is some(value) and value <= precision.largest(before)
+    }
+  }
+}
+
 test "by the textbook, no design is made worse, and none is made duller" (seed: Int) {
   var rng = random.new(seed)
   design = ragged(edit rng)
@@ -97,11 +108,23 @@ test "by the textbook, no design is made worse, and none is made duller" (seed: 
     expect dull_count(features, version) <= dull_count(features, original)
   }
 
-  before = textbook.errors_of(design, design.versions.size, given)
-  after = textbook.errors_of(sharp, design.versions.size, given)
-  for at, error in before {
-    if error is not none {
-      expect after[at] is some(value) and value <= precision.largest(before)
-    }
+  check_no_worse(design, sharp, given)
+}
+
+// The forecasts are at their roughest here, so some of the search's rounds go astray.
+test "nor do extreme guesses make one worse, when it has barely enough questions" (seed: Int) {
+  var rng = random.new(seed)
+  study = unordered(List.filled_by(rng.between(3, 5), _ => rng.between(2, 3)))
+  unknowns = study.features.sum(feature => feature.levels.size - 1)
+  version = List.filled(unknowns + rng.between(-1, 1), 2)
+    .filter_map(size => sampling.random_question(study, size, edit rng))
+  design = Design.review(study, [version])
+  given = random_guesses(study.features, 10.0, edit rng)
+  sharp = sharpen(design, seed, given, 10) catch :too_extreme {
+    expect precision.standard_errors(design, 1, given) fails :too_extreme
+    return
   }
+
+  expect precision.standard_errors(sharp, 1, given) succeeds
+  check_no_worse(design, sharp, given)
 }
