@@ -59,6 +59,8 @@
 - A bad number of respondents, target or effort is refused first, then a bad guess, then a
   comparison that no respondents could measure, and then guesses that are too extreme. An effort of
   0 doesn't excuse the guesses.
+- The respondents needed are refused as `:too_extreme` if the whole design is, or if the first
+  versions alone are and that leaves it in doubt whether one respondent fewer would do.
 - A design with no versions measures nothing. A study with no comparisons needs one respondent.
 - Sharpening only uses levels that the design already shows. A question may only have an alternative
   that's at least as good as another if the question in its place had one. If nothing better is

@@ -216,3 +216,11 @@ test "two brands that a question compares aren't said to be indistinguishable" {
   expect reviewed.confounds.map(confound => "{confound}")
     == ["none of these can be measured by itself: brand 'C' (against 'A'), brand 'D' (against 'A')"]
 }
+
+test "guesses are optional, and sharpening has an effort of 200 unless it's given another" {
+  drawn = draw(apartments(["1 year", "2 years"]), apartment_plan)
+  zeros = [Guess { feature: "rent", worths: [0.0, 0.0, 0.0] }]
+  expect standard_errors(drawn, 100) == standard_errors(drawn, 100, zeros)
+  expect respondents_needed(drawn, 0.1) == respondents_needed(drawn, 0.1, zeros)
+  expect sharpen(drawn, seed: 1) == sharpen(drawn, 1, guesses: zeros, effort: 200)
+}

@@ -1,6 +1,7 @@
-// Draws a survey about apartments, and prints its first version and a report.
+// Draws a survey about apartments, and prints its first version a report and the respondents that
+// it needs.
 
-import choices { Design, Feature, Plan, Study }
+import choices { Design, Feature, Guess, Plan, Study }
 import unicode
 
 fn apartments() -> Study {
@@ -34,8 +35,20 @@ fn print_report(design: Design) {
   for confound in design.confounds { Console.print("Warning: {confound}") }
 }
 
+fn print_respondents(design: Design) {
+  guesses = [
+    Guess { feature: "rent", worths: [0.0, -1.0, -2.0] },
+    Guess { feature: "size", worths: [0.0, 1.0, 2.0] },
+  ]
+
+  before = choices.respondents_needed(design, 0.1, guesses)
+  after = choices.respondents_needed(choices.sharpen(design, 1, guesses), 0.1, guesses)
+  Console.print("Errors of 0.1 need {before} respondents, or {after} once it's sharpened.")
+}
+
 fn main() {
   design = choices.draw(apartments(), Plan { versions: 4, questions: 6, alternatives: 3, seed: 1 })
   print_questions(design, 0)
+  print_respondents(design)
   print_report(design)
 }
