@@ -13,6 +13,7 @@ pub module
 // No index or sum is left to a hidden guard.
 must only panic explicitly
 
+import ./src/blind_spots
 import ./src/checked
 import ./src/comparisons
 import ./src/counts
@@ -101,6 +102,7 @@ pub fn standard_errors(
   guesses: [Guess] = [],
 ) -> List<StandardError> fails BadGuess | PrecisionError {
   claim terminates
+  claim never panics except [blind_spots.BlindSpots.own_levels]
 
   claim (fails :too_few_respondents) == (respondents < 1)
   claim if respondents >= 1 {
@@ -125,6 +127,7 @@ pub fn standard_errors(
 pub fn respondents_needed(design: Design, target: F64, guesses: [Guess] = []) -> Int
     fails BadGuess | PrecisionError {
   claim terminates
+  claim never panics except [blind_spots.BlindSpots.own_levels]
 
   claim (fails :bad_target) == not target > 0.0
 
@@ -150,6 +153,7 @@ pub fn respondents_needed(design: Design, target: F64, guesses: [Guess] = []) ->
 pub fn sharpen(design: Design, seed: Int, guesses: [Guess] = [], effort: Int = 200) -> Design
     fails BadGuess | PrecisionError {
   claim terminates
+  claim never panics except [checked.too_large, blind_spots.BlindSpots.own_levels]
 
   claim (fails :negative_effort) == (effort < 0)
   claim if succeeds and effort == 0 { result.versions == design.versions }

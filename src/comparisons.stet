@@ -55,6 +55,9 @@ pub fn pairs_of(study: Study) -> List<Pair> {
 
 pub fn name_of(features: [Feature], pair: Pair) -> Comparison {
   proved require is_pair_of(features, pair)
+  claim result.feature == features[pair.feature].name
+  claim result.earlier == features[pair.feature].levels[pair.earlier]
+  claim result.later == features[pair.feature].levels[pair.later]
 
   feature = features[pair.feature]
   Comparison {
