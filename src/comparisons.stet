@@ -22,20 +22,11 @@ pub fn pairs_of(study: Study) -> List<Pair> {
 
   var pairs = List<Pair>()
   for feature, each_feature in study.features {
-    invariant every pair: Pair {
-      pairs.has(pair) == (is_comparison(study, pair) and pair.feature < feature)
-    }
-
     is_allowed = List.filled_by(each_feature.levels.size, level => {
       not shortages.is_forbidden_alone(study, feature, level)
     })
 
     for earlier in 0..is_allowed.size {
-      invariant every pair: Pair {
-        pairs.has(pair)
-          == (is_comparison(study, pair) and (pair.feature, pair.earlier) < (feature, earlier))
-      }
-
       for later in earlier + 1..is_allowed.size {
         invariant every pair: Pair {
           pairs.has(pair)

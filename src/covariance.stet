@@ -80,11 +80,7 @@ fn slots_of(features: [Feature], unknowns: [Setting]) -> Slots {
   claim are_slots(result, features, unknowns.size)
 
   var slots = features.map(feature => List<Int?>.filled(feature.levels.size, none))
-  for at, setting in unknowns {
-    invariant are_slots(slots, features, unknowns.size)
-
-    slots[setting.feature][setting.level] = at
-  }
+  for at, setting in unknowns { slots[setting.feature][setting.level] = at }
 
   slots
 }

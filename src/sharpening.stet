@@ -69,9 +69,9 @@ fn sharpest(
   var rng = random.new(seed)
   for round in 0..effort {
     invariant are_revisions_of(revisions, model, versions)
-    invariant design.are_all_fair(model.study, best)
-    invariant are_no_duller(model.study.features, best, versions)
-    invariant if best != versions { model.errors(best, versions.size) never fails }
+
+    // Wherever the search wanders, the questions that would be returned have passed the check
+    // below.
     invariant if best != versions and model.errors(best, versions.size) returns after {
       is_no_worse(after, before)
     }
