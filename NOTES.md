@@ -65,3 +65,5 @@
 - Sharpening only uses levels that the design already shows. A question may only have an alternative
   that's at least as good as another if the question in its place had one. If nothing better is
   found, the questions come back unchanged.
+- Sharpening only judges all the versions together. Its first few versions alone may measure less
+  than they did, so a target that was met before every version was dealt may need more respondents.
