@@ -128,3 +128,13 @@ test "nor do extreme guesses make one worse, when it has barely enough questions
   expect precision.standard_errors(sharp, 1, given) succeeds
   check_no_worse(design, sharp, given)
 }
+
+fn errors_with(design: Design, respondents: Int, given: [Guess]) -> List<F64?> {
+  precision.standard_errors(design, respondents, given).map(error => error.value)
+}
+
+test "two brands that the first respondents compared are still compared by them" {
+  sharp = sharpen(brands(3, [[[[0], [1]]], [[[0], [1]]], [[[1], [2]]]]), 1, [], 200)
+  expect errors_with(sharp, 1, [])[0] == 2.0
+  expect errors_with(sharp, 2, [])[0] == (2.0).sqrt()
+}
