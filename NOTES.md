@@ -1,10 +1,5 @@
 # Notes
 
-## Open questions
-- Does "no more repeats of a question than it had" limit each question, or only a version's total?
-  Sharpening takes the stricter reading, which satisfies both. A version that asked one question
-  three times can't trade that for two other questions twice each, even if that would be sharper.
-
 ## Rules that must always hold
 1. Nobody is shown an alternative with a combination that I forbade.
 2. No question shows the same alternative twice.
@@ -15,14 +10,18 @@
 6. I get as many versions, questions and alternatives as I asked for, or else I'm told why not. I'm
    never told that a study is impossible when it isn't, and the reason that I'm given is the right
    one.
-7. Sharpening never makes a design worse: every comparison that it measured is still measured, and
-   the largest of their errors is no larger.
+7. Sharpening never makes a design worse, however few of its versions get answered. With any number
+   of respondents up to the number of versions, every comparison that it measured is still measured,
+   and the largest of their errors is no larger. That leaves out only a number for which the
+   original's errors are refused as too extreme.
 8. I never get an error for a comparison that can't be measured, and I'm never told that too few
    respondents are enough.
 9. Errors are right to four significant digits, or else I'm refused. Guesses never change which
    comparisons are measurable.
-10. Sharpening doesn't make a version duller. No question is repeated more often than it was, and no
-    more questions have an alternative that's at least as good as another on every feature.
+10. Sharpening doesn't make a version duller. No question is repeated more often in it than it was,
+    and no more questions have an alternative that's at least as good as another on every feature.
+11. If a target needed no more respondents than there are versions, it needs no more of them after
+    sharpening than before.
 
 ## Other rules
 - Where a feature with several levels has no order, only an alternative that's at least as good as
@@ -65,5 +64,3 @@
 - Sharpening only uses levels that the design already shows. A question may only have an alternative
   that's at least as good as another if the question in its place had one. If nothing better is
   found, the questions come back unchanged.
-- Sharpening only judges all the versions together. Its first few versions alone may measure less
-  than they did, so a target that was met before every version was dealt may need more respondents.

@@ -148,8 +148,8 @@ pub fn respondents_needed(design: Design, target: F64, guesses: [Guess] = []) ->
 }
 
 // Searches for questions that need fewer respondents, by lowering the largest error that the design
-// has with one respondent for each version. `effort` is how many changes to try for each
-// alternative.
+// has with one respondent for each version, and never raising the one that it has with fewer.
+// `effort` is how many changes to try for each alternative.
 pub fn sharpen(design: Design, seed: Int, guesses: [Guess] = [], effort: Int = 200) -> Design
     fails BadGuess | PrecisionError {
   claim terminates
@@ -164,17 +164,32 @@ pub fn sharpen(design: Design, seed: Int, guesses: [Guess] = [], effort: Int = 2
       and sharpening.are_no_duller(design.study.features, result.versions, design.versions)
   }
 
+  // If anything changes, then however few of the versions get answered, the errors can be worked
+  // out. All that was measured still is, and the largest of its errors is no larger.
   claim if succeeds and result.versions != design.versions {
-    standard_errors(result, design.versions.size, guesses) never fails :too_extreme
+    every respondents in 1..=design.versions.size {
+      standard_errors(result, respondents, guesses) never fails :too_extreme
+    }
   }
 
-  // If anything changes, all that was measured still is, and the largest of its errors is no
-  // larger.
-  claim if succeeds
-      and result.versions != design.versions
-      and standard_errors(design, design.versions.size, guesses) returns before
-      and standard_errors(result, design.versions.size, guesses) returns after {
-    sharpening.is_no_worse(precision.values_of(after), precision.values_of(before))
+  claim if succeeds and result.versions != design.versions {
+    every respondents in 1..=design.versions.size {
+      if standard_errors(design, respondents, guesses) returns before
+          and standard_errors(result, respondents, guesses) returns after {
+        sharpening.is_no_worse(precision.values_of(after), precision.values_of(before))
+      }
+    }
+  }
+
+  // So the respondents that any target needed are still enough, if there was a version for each.
+  claim if succeeds and result.versions != design.versions {
+    every target: F64 {
+      if respondents_needed(design, target, guesses) returns needed
+          and needed <= design.versions.size
+          and standard_errors(result, needed, guesses) returns errors {
+        precision.are_within(precision.values_of(errors), target)
+      }
+    }
   }
 
   sharpening.sharpen(design, seed, guesses, effort)

@@ -3,7 +3,7 @@ import ./drawing { Plan }
 import ./respondents { needed }
 import ./rules { Question }
 import ./sampling
-import ./samples { unordered }
+import ./samples { possible_study, unordered }
 import ./textbook { random_guesses }
 
 fn repeats_in(version: Version) -> Int {
@@ -16,17 +16,39 @@ fn dull_count(features: [Feature], version: Version) -> Int {
   })
 }
 
+fn errors_with(design: Design, respondents: Int, given: [Guess]) -> List<F64?> {
+  precision.standard_errors(design, respondents, given).map(error => error.value)
+}
+
+// However few versions are answered, nothing is lost, and no target needs more respondents.
+fn check_every_number(design: Design, sharp: Design, given: [Guess]) {
+  for respondents in 1..=design.versions.size {
+    before = errors_with(design, respondents, given) catch :too_extreme { continue }
+    after = errors_with(sharp, respondents, given)
+    target = precision.largest(before)
+    for at, error in before {
+      if error is not none { expect after[at] is some(value) and value <= target }
+    }
+
+    count = needed(design, target, given) catch _ { continue }
+    if count <= design.versions.size { expect needed(sharp, target, given) <= count }
+  }
+}
+
 test "the apartments need far fewer respondents once they're sharpened" {
   design = apartments()
   given = [guess("rent", [0.0, -1.0, -2.0]), guess("size", [0.0, 1.0, 2.0])]
   expect needed(design, 0.1, given) == 248
-  expect needed(sharpen(design, 1, given, 200), 0.1, given) <= 155
+  sharp = sharpen(design, 1, given, 200)
+  expect needed(sharp, 0.1, given) <= 155
+  check_every_number(design, sharp, given)
   expect sharpen(design, 1, given, 0).versions == design.versions
 }
 
 test "the plans need far fewer too, with no dull questions and a report of their own" {
   sharp = sharpen(plans(), 1, [], 200)
   expect needed(sharp, 0.1, []) <= 140
+  check_every_number(plans(), sharp, [])
   for version in sharp.versions {
     expect repeats_in(version) == 0 and dull_count(sharp.study.features, version) == 0
   }
@@ -84,11 +106,13 @@ test "a design is sharpened even if its guesses are nearly too extreme" {
 }
 
 fn check_no_worse(design: Design, sharp: Design, given: [Guess]) {
-  before = textbook.errors_of(design, design.versions.size, given)
-  after = textbook.errors_of(sharp, design.versions.size, given)
-  for at, error in before {
-    if error is not none {
-      expect after[at] is some(value) and value <= precision.largest(before)
+  for respondents in 1..=design.versions.size {
+    before = textbook.errors_of(design, respondents, given)
+    after = textbook.errors_of(sharp, respondents, given)
+    for at, error in before {
+      if error is not none {
+        expect after[at] is some(value) and value <= precision.largest(before)
+      }
     }
   }
 }
@@ -129,12 +153,24 @@ test "nor do extreme guesses make one worse, when it has barely enough questions
   check_no_worse(design, sharp, given)
 }
 
-fn errors_with(design: Design, respondents: Int, given: [Guess]) -> List<F64?> {
-  precision.standard_errors(design, respondents, given).map(error => error.value)
-}
-
 test "two brands that the first respondents compared are still compared by them" {
   sharp = sharpen(brands(3, [[[[0], [1]]], [[[0], [1]]], [[[1], [2]]]]), 1, [], 200)
   expect errors_with(sharp, 1, [])[0] == 2.0
   expect errors_with(sharp, 2, [])[0] == (2.0).sqrt()
+}
+
+// The versions are short, so it takes several to measure everything, and some may be too extreme.
+test "no number of respondents is worse off, however many versions there are" (seed: Int) {
+  var rng = random.new(seed)
+  possible = possible_study(edit rng)
+  versions =
+    List.filled_by(rng.between(2, 16), _ => possible.random_version(rng.below(4), edit rng))
+  design = Design.review(possible.study(), versions)
+  given = random_guesses(possible.features, [0.0, 1.0, 10.0][rng.below(3)], edit rng)
+  sharp = sharpen(design, seed, given, rng.between(1, 3)) catch :too_extreme {
+    expect precision.standard_errors(design, versions.size, given) fails :too_extreme
+    return
+  }
+
+  check_every_number(design, sharp, given)
 }
