@@ -1,4 +1,4 @@
-import ./covariance { Covariance }
+import ./covariance { Information }
 import ./design { Version }
 import ./samples { tree_study, unordered }
 
@@ -16,7 +16,8 @@ fn climbed(study: Study, levels: [List<Int>], version: Version, seed: Int) -> Ve
     levels[pair.feature].has(pair.earlier) and levels[pair.feature].has(pair.later)
   })
 
-  covariance = Covariance.new(study.features, model.worths, unknowns, [version], 1, 1e-4)
+  covariance = Information.new(study.features, model.worths, unknowns, [version], 1, 1e-4)
+      .covariance()
     else panic("it has an inverse")
   var forecast = Forecast.new(study.features, covariance, unknowns, pairs)
   var revision = Revision.new(study, version), rng = random.new(seed)

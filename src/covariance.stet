@@ -16,6 +16,15 @@ const max_variance_per_answer = 1e20
 // By [feature][level], the level's row in the matrix. A level whose worth is held fixed has none.
 type Slots = List<List<Int?>>
 
+// The information matrix of some answers.
+pub type Information {
+  slots: Slots,
+  matrix: Matrix,
+  answers: F64,
+  pub readonly features: ProofOnly<List<Feature>>,
+}
+  claim are_slots(@slots, @features, @matrix.size)
+
 pub type Covariance {
   slots: Slots,
   matrix: Matrix,
@@ -24,36 +33,64 @@ pub type Covariance {
   claim are_slots(@slots, @features, @matrix.size)
 
 // The respondents are dealt the versions in turn. Each unknown starts with `prior` information.
-// Returns none if some unknown is measured too weakly for the result to be trusted.
-pub fn Covariance.new(
+pub fn Information.new(
   features: [Feature],
   worths: Worths,
   unknowns: [Setting],
   versions: [Version],
   respondents: Int,
   prior: F64 = 0.0,
-) -> Covariance? {
+) -> Information {
   proved require guesses.fits(worths, features) and respondents >= 0
   proved require every setting in unknowns { study.is_setting_of(features, setting) }
   proved require every version in versions { rules.are_well_formed(features, version) }
-  claim if result is some(covariance) { covariance.features == features }
+  claim result.features == features
 
-  slots = slots_of(features, unknowns)
-  var information = Matrix.diagonal(unknowns.size, prior), answers = 0.0
+  var information = Information {
+    slots: slots_of(features, unknowns),
+    matrix: Matrix.diagonal(unknowns.size, prior),
+    answers: 0.0,
+    features: proof_only(features),
+  }
+
   for at, version in versions {
     share = F64(respondents / versions.size) + F64(Int(at < respondents % versions.size))
-    answers += share * F64(version.size)
-    for question in version {
-      add_question(edit information, features, slots, worths, question, share)
-    }
+    information = information.with_answers(features, worths, version, share)
   }
 
-  matrix = try information.inverse()
+  information
+}
+
+// What's known once this many more respondents have answered a version.
+pub fn Information.with_answers(
+  take self,
+  features: [Feature],
+  worths: Worths,
+  version: Version,
+  respondents: F64,
+) -> Information {
+  proved require features == @features and guesses.fits(worths, features)
+  proved require rules.are_well_formed(features, version)
+  claim result.features == features
+
+  @answers += respondents * F64(version.size)
+  for question in version {
+    add_question(edit @matrix, features, @slots, worths, question, respondents)
+  }
+
+  self
+}
+
+// Returns none if some unknown is measured too weakly for the result to be trusted.
+pub fn Information.covariance(take self) -> Covariance? {
+  claim if result is some(covariance) { covariance.features == old @features }
+
+  matrix = try (take @matrix).inverse()
   for at in 0..matrix.size {
-    if not matrix.at(at, at).high * answers <= max_variance_per_answer { return none }
+    if not matrix.at(at, at).high * @answers <= max_variance_per_answer { return none }
   }
 
-  Covariance { slots, matrix, features: proof_only(features) }
+  Covariance { slots: @slots, matrix, features: @features }
 }
 
 // The covariance of two levels' worths.

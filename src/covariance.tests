@@ -3,7 +3,7 @@ import ./samples { unordered }
 // The error of the second level against the first, if both questions ask about just those.
 fn error_after(respondents: Int, worth: F64, prior: F64 = 0.0) -> F64? {
   question: Question = [[0], [1]]
-  covariance = try Covariance.new(
+  information = Information.new(
     unordered([2]).features,
     [[0.0, worth]],
     [Setting { feature: 0, level: 1 }],
@@ -12,7 +12,7 @@ fn error_after(respondents: Int, worth: F64, prior: F64 = 0.0) -> F64? {
     prior,
   )
 
-  covariance.error(Pair { feature: 0, earlier: 0, later: 1 })
+  information.covariance()?.error(Pair { feature: 0, earlier: 0, later: 1 })
 }
 
 test "an even choice gives a quarter of a unit of information for each answer" {

@@ -1,4 +1,5 @@
 import random
+import ./covariance { Information }
 import ./coverage
 import ./samples { possible_study, unordered }
 
@@ -7,7 +8,7 @@ fn forecast_of(features: [Feature], worths: Worths, questions: [Question], prior
     features.map(feature => List.filled_by(feature.levels.size, level => level))
   )
 
-  covariance = Covariance.new(features, worths, unknowns, [questions], 1, prior)
+  covariance = Information.new(features, worths, unknowns, [questions], 1, prior).covariance()
     else panic("it has an inverse")
   Forecast.new(features, covariance, unknowns, comparisons.pairs_of(study.Study.new(features)))
 }

@@ -1,7 +1,7 @@
 // Says how precisely some respondents would measure each of a study's comparisons.
 
 import ./comparisons { Comparison, Pair }
-import ./covariance { Covariance }
+import ./covariance { Information }
 import ./coverage { Coverage }
 import ./design { Design, Version }
 import ./guesses { BadGuess, Guess, Worths }
@@ -76,8 +76,8 @@ pub fn Model.errors(self, versions: [Version], respondents: Int) -> List<F64?>
   if not @pairs.any(pair => coverage.measures(pair)) { return List.filled(@pairs.size, none) }
 
   answered = versions[..min(respondents, versions.size)]
-  covariance = Covariance.new(@study.features, @worths, coverage.unknowns, answered, respondents)
-    else fail :too_extreme
+  information = Information.new(@study.features, @worths, coverage.unknowns, answered, respondents)
+  covariance = information.covariance() else fail :too_extreme
   @pairs.map(pair => if coverage.measures(pair) { covariance.error(pair) } else { none })
 }
 

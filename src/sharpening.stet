@@ -4,7 +4,7 @@
 import random
 import ./climbing
 import ./comparisons { Pair }
-import ./covariance { Covariance }
+import ./covariance { Information }
 import ./coverage
 import ./design { Design, Version }
 import ./forecast { Forecast }
@@ -124,8 +124,8 @@ fn forecast_of(
   prior = max(1e-4 / (largest_error * largest_error), 1e-12)
   features = model.study.features
   unknowns = coverage.all_but_baselines(levels)
-  covariance = try Covariance.new(features, model.worths, unknowns, versions, versions.size, prior)
-  Forecast.new(features, covariance, unknowns, watched)
+  information = Information.new(features, model.worths, unknowns, versions, versions.size, prior)
+  Forecast.new(features, try information.covariance(), unknowns, watched)
 }
 
 fn versions_of(revisions: [Revision]) -> List<Version> {
