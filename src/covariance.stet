@@ -46,14 +46,17 @@ pub fn Information.new(
   proved require every version in versions { rules.are_well_formed(features, version) }
   claim result.features == features
 
-  var information = Information {
-    slots: slots_of(features, unknowns),
-    matrix: Matrix.diagonal(unknowns.size, prior),
-    answers: 0.0,
-    features: proof_only(features),
+  spec is_once_each = respondents == versions.size and identical(prior, 0.0)
+  claim if is_once_each {
+    identical(some(result), once_each(features, worths, unknowns, versions))
   }
 
+  var information = unanswered(features, unknowns, prior)
   for at, version in versions {
+    invariant if is_once_each {
+      identical(some(information), once_each(features, worths, unknowns, versions[..at]))
+    }
+
     share = F64(respondents / versions.size) + F64(Int(at < respondents % versions.size))
     information = information.with_answers(features, worths, version, share)
   }
@@ -110,6 +113,18 @@ pub fn Covariance.error(self, pair: Pair) -> F64 {
   later = Setting { feature: pair.feature, level: pair.later }
   own = @between(earlier, earlier).plus(@between(later, later))
   own.minus(@between(earlier, later)).minus(@between(later, earlier)).root()
+}
+
+fn unanswered(features: [Feature], unknowns: [Setting], prior: F64) -> Information {
+  proved require every setting in unknowns { study.is_setting_of(features, setting) }
+  claim result.features == features
+
+  Information {
+    slots: slots_of(features, unknowns),
+    matrix: Matrix.diagonal(unknowns.size, prior),
+    answers: 0.0,
+    features: proof_only(features),
+  }
 }
 
 fn slots_of(features: [Feature], unknowns: [Setting]) -> Slots {
@@ -183,4 +198,23 @@ spec fn are_slots(slots: Slots, features: [Feature], size: Int) -> Bool {
       if slot is some(row) { 0 <= row < size }
     }
   }
+}
+
+// The information with one respondent for each version, built up a version at a time. It's optional
+// only because a proof can't assume that the calls below return.
+pub spec fn once_each(
+  features: [Feature],
+  worths: Worths,
+  unknowns: [Setting],
+  versions: [Version],
+) -> Information? {
+  require features.size <= Size.max_items() and unknowns.size <= Size.max_items()
+  require guesses.fits(worths, features)
+  require every setting in unknowns { study.is_setting_of(features, setting) }
+  require every version in versions { rules.are_well_formed(features, version) }
+
+  last = versions.last() else return unanswered(features, unknowns, 0.0)
+  earlier = try once_each(features, worths, unknowns, versions[..versions.size - 1])
+  if earlier.features != features { return none }
+  earlier.with_answers(features, worths, last, 1.0)
 }

@@ -71,13 +71,19 @@ pub fn Model.errors(self, versions: [Version], respondents: Int) -> List<F64?>
   }
 
   coverage = coverage_of(@study, versions, respondents)
-
-  // With no number to give, no guess is too extreme.
-  if not @pairs.any(pair => coverage.measures(pair)) { return List.filled(@pairs.size, none) }
-
   answered = versions[..min(respondents, versions.size)]
   information = Information.new(@study.features, @worths, coverage.unknowns, answered, respondents)
-  covariance = information.covariance() else fail :too_extreme
+  @errors_from(coverage, information) else fail :too_extreme
+}
+
+// The same, given what the answers measure and how well. Returns none if that's too extreme.
+pub fn Model.errors_from(self, coverage: Coverage, take information: Information) -> List<F64?>? {
+  proved require coverage.features == @study.features and information.features == @study.features
+
+  // With no number to give, no guess is too extreme.
+  if not @pairs.any(pair => coverage.measures(pair)) { return List<F64?>.filled(@pairs.size, none) }
+
+  covariance = try information.covariance()
   @pairs.map(pair => if coverage.measures(pair) { covariance.error(pair) } else { none })
 }
 
