@@ -13,6 +13,7 @@ pub module
 // No index or sum is left to a hidden guard.
 must only panic explicitly
 
+import ./src/bars
 import ./src/blind_spots
 import ./src/checked
 import ./src/comparisons
@@ -176,7 +177,7 @@ pub fn sharpen(design: Design, seed: Int, guesses: [Guess] = [], effort: Int = 2
     every respondents in 1..=design.versions.size {
       if standard_errors(design, respondents, guesses) returns before
           and standard_errors(result, respondents, guesses) returns after {
-        sharpening.is_no_worse(precision.values_of(after), precision.values_of(before))
+        bars.is_no_worse(precision.values_of(after), precision.values_of(before))
       }
     }
   }

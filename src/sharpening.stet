@@ -2,6 +2,7 @@
 // that a researcher would be given decide whether they're kept.
 
 import random
+import ./bars
 import ./climbing
 import ./comparisons { Pair }
 import ./covariance { Information }
@@ -33,7 +34,7 @@ pub fn sharpen(original: Design, seed: Int, given: [Guess], effort: Int) -> Desi
       and result.versions != original.versions
       and precision.standard_errors(original, original.versions.size, given) returns before
       and precision.standard_errors(result, original.versions.size, given) returns after {
-    is_no_worse(precision.values_of(after), precision.values_of(before))
+    bars.is_no_worse(precision.values_of(after), precision.values_of(before))
   }
 
   if effort < 0 { fail :negative_effort }
@@ -57,7 +58,7 @@ fn sharpest(
   claim if effort == 0 { result == versions }
   claim if result != versions { model.errors(result, versions.size) never fails }
   claim if result != versions and model.errors(result, versions.size) returns after {
-    is_no_worse(after, before)
+    bars.is_no_worse(after, before)
   }
 
   watched = among_measured(model.pairs, before)
@@ -73,7 +74,7 @@ fn sharpest(
     // Wherever the search wanders, the questions that would be returned have passed the check
     // below.
     invariant if best != versions and model.errors(best, versions.size) returns after {
-      is_no_worse(after, before)
+      bars.is_no_worse(after, before)
     }
 
     // Each round starts from a fresh forecast, so that its rounding doesn't build up.
@@ -146,7 +147,7 @@ fn among_measured<T: Copy>(items: [T], errors: [F64?]) -> List<T> {
 
 fn has_no_larger_error(after: [F64?], before: [F64?]) -> Bool {
   proved require after.size == before.size
-  claim if result { is_no_worse(after, before) }
+  claim if result { bars.is_no_worse(after, before) }
 
   limit = before.filter_map(error => error).max() else return true
   every at, error in before {
@@ -155,14 +156,6 @@ fn has_no_larger_error(after: [F64?], before: [F64?]) -> Bool {
 }
 
 // For claims.
-
-// Each comparison that had an error still has one, and it's no larger than some error was.
-pub spec fn is_no_worse(after: [F64?], before: [F64?]) -> Bool {
-  after.size == before.size and every at, error in before {
-    error is none
-      or (after[at] is some(value) and any other in before { other is some(was) and value <= was })
-  }
-}
 
 pub spec fn are_no_duller(features: [Feature], versions: [Version], originals: [Version]) -> Bool {
   versions.size == originals.size

@@ -1,0 +1,45 @@
+import ./cases { brands, guess }
+import ./design { Design }
+import ./guesses { Guess }
+import ./rules { Question }
+import ./samples { unordered }
+
+const ab: Question = [[0], [1]]
+const ac: Question = [[0], [2]]
+const bc: Question = [[1], [2]]
+
+fn miss_of(original: Design, versions: [Version], given: [Guess] = []) -> Int? {
+  model = Model.new(original.study, given)
+  last_miss(bars_of(model, original.versions), model, versions)
+}
+
+test "each number's bar has the comparisons that it measures, and their largest error" {
+  design = brands(3, [[], [bc], [ab]])
+  model = Model.new(design.study, [])
+  bars = bars_of(model, design.versions)
+  expect bars.map(bar => bar.pairs(model)) == [[], [model.pairs[2]], model.pairs]
+  expect bars.map(bar => bar.largest) == [0.0, 2.0, (8.0).sqrt()]
+}
+
+test "a tie meets the bar, and a new comparison's error doesn't count" {
+  design = brands(3, [[ab, ab], [bc]])
+  expect miss_of(design, design.versions) is none
+  expect miss_of(design, [[ab, ab, ac], []]) is none
+}
+
+test "a lost comparison or a larger error is a miss, though later versions make up for it" {
+  design = brands(3, [[ab], [ab], [bc]])
+  expect miss_of(design, [[bc], [ab, ab], []]) == 1
+  expect miss_of(design, [[ab], [bc], [ac]]) == 2
+  expect miss_of(design, [[bc], [ab], [ac]]) == 2
+}
+
+test "errors that are too extreme set no bar, and never meet one" {
+  given = ["a", "b", "c"].map(name => guess(name, [-10.0, 10.0]))
+  even: Version = [[[1, 0, 0], [0, 1, 0]], [[1, 0, 0], [0, 0, 1]]]
+  lopsided: Question = [[0, 0, 0], [1, 1, 1]]
+  milder: Question = [[0, 0, 0], [1, 0, 0]]
+  design = Design.review(unordered([2, 2, 2]), [even + [lopsided], [milder]])
+  expect miss_of(design, [even, [milder, milder]], given) is none
+  expect miss_of(design, design.versions, given) == 1
+}
