@@ -56,9 +56,7 @@ pub fn Forecast.new(
   Forecast {
     slots,
     rows,
-    watched: pairs.map(
-      pair => (slots[pair.feature][pair.earlier], slots[pair.feature][pair.later])
-    ),
+    watched: pairs.map(pair => slots_of(slots, pair)),
     variances: pairs.map(pair => covariance.error(pair).powi(2)),
     features: proof_only(features),
   }
@@ -89,13 +87,41 @@ pub fn Forecast.replacing(self, worths: Worths, removed: Question, added: Questi
 pub fn Forecast.apply(edit self, change: Change) {
   proved require @can_apply(change)
 
-  for step in change.steps {
+  @take_steps(change.steps)
+  @variances = change.variances
+}
+
+// The forecast for these pairs, once these questions are asked too. Returns none if rounding has
+// left no sense in it.
+pub fn Forecast.extended(self, worths: Worths, questions: [Question], pairs: [Pair]) -> Forecast? {
+  proved require guesses.fits(worths, @features) and rules.are_well_formed(@features, questions)
+  proved require every pair in pairs { comparisons.is_pair_of(@features, pair) }
+  claim if result is some(longer) { longer.features == @features }
+
+  var longer = copy self
+  for question in questions {
+    var steps = List<Step>()
+    if not longer.push_steps(edit steps, worths, question, 1.0) { return none }
+    longer.take_steps(steps)
+  }
+
+  rows = longer.rows
+  watched = pairs.map(pair => slots_of(longer.slots, pair))
+  variances = watched.map(((first, second)) => {
+    rows[first][first] + rows[second][second] - 2.0 * rows[first][second]
+  })
+
+  Forecast { ..longer, watched, variances }
+}
+
+fn Forecast.take_steps(edit self, steps: [Step]) {
+  proved require every step in steps { step.direction.size == @rows.size }
+
+  for step in steps {
     for at, edit row in @rows {
       add_scaled(edit row, step.direction, -step.scale * step.direction[at])
     }
   }
-
-  @variances = change.variances
 }
 
 // A question's information is a sum with a term for each alternative after the first: the outer
@@ -150,6 +176,12 @@ fn Forecast.times(self, steps: [Step], vector: [F64]) -> List<F64> {
   }
 
   product
+}
+
+fn slots_of(slots: [List<Int>], pair: Pair) -> (Int, Int) {
+  proved require pair.feature < slots.size and pair.earlier < pair.later < slots[pair.feature].size
+
+  (slots[pair.feature][pair.earlier], slots[pair.feature][pair.later])
 }
 
 fn add_scaled(edit sums: [F64], amounts: [F64], scale: F64) {

@@ -29,6 +29,22 @@ test "a forecast that's kept up to date matches a fresh one" (seed: Int) {
   }
 }
 
+test "so does one that's extended by more questions, for the pairs that it's given" (seed: Int) {
+  var rng = random.new(seed)
+  possible = possible_study(edit rng)
+  worths = possible.features.map(feature => feature.levels.map(_ => rng.float() * 2.0))
+  questions = possible.random_version(6, edit rng)
+  asked = rng.between(0, 6)
+  pairs = comparisons.pairs_of(study.Study.new(possible.features))
+  longer = forecast_of(possible.features, worths, questions[..asked], 0.001)
+      .extended(worths, questions[asked..], pairs[1..])
+    else panic("it makes sense")
+  expect longer.variances.size == pairs.size - 1
+  for at, fresh in forecast_of(possible.features, worths, questions, 0.001).variances[1..] {
+    expect longer.variances[at].is_near(fresh, fresh * 1e-8)
+  }
+}
+
 test "a comparison that would go unmeasured is left with just the prior's variance" {
   worths: Worths = [[0.0, 0.0, 0.0]]
   forecast = forecast_of(unordered([3]).features, worths, [[[0], [1]], [[0], [2]]], 1e-6)
