@@ -3,6 +3,7 @@
 import random { Rng }
 import ./coverage
 import ./forecast { Forecast }
+import ./outlook { score_of }
 import ./precision { Model }
 import ./revision { Revision }
 import ./rules { Question }
@@ -40,22 +41,6 @@ pub fn climb(
       }
     }
   }
-}
-
-// Stands in for the largest variance, which no one change can lower once several share it. This is
-// the variances' p-norm, where p is 2 to the power of `focus`, so a higher focus is closer to it.
-fn score_of(variances: [F64], focus: Int) -> F64 {
-  var largest = 0.0
-  for variance in variances { largest = max(largest, variance) }
-
-  var powers = variances.map(variance => variance / largest)
-  for _ in 0..focus {
-    for edit power in powers { power *= power }
-  }
-
-  var norm = powers.sum()
-  for _ in 0..focus { norm = norm.sqrt() }
-  largest * norm
 }
 
 // Usually this question with a few of one alternative's levels changed. It may not be fair.

@@ -2,12 +2,6 @@ import ./covariance { Information }
 import ./design { Version }
 import ./samples { tree_study, unordered }
 
-test "the score is near the largest variance, and nearer with more focus" {
-  expect score_of([3.0, 4.0], 1) == 5.0
-  expect 4.0 < score_of([4.0, 4.0, 1.0], 8) < 4.02
-  expect score_of([4.0, 3.9], 4) < score_of([4.0, 4.0], 4)
-}
-
 // Climbs with the given levels, and watches the comparisons among them.
 fn climbed(study: Study, levels: [List<Int>], version: Version, seed: Int) -> Version {
   model = Model.new(study, [])
