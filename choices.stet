@@ -187,6 +187,7 @@ pub fn sharpen(design: Design, seed: Int, guesses: [Guess] = [], effort: Int = 2
     every target: F64 {
       if respondents_needed(design, target, guesses) returns needed
           and needed <= design.versions.size
+          and standard_errors(design, needed, guesses) returns _
           and standard_errors(result, needed, guesses) returns errors {
         precision.are_within(precision.values_of(errors), target)
       }

@@ -7,6 +7,6 @@ test "the demo prints a version, and finds nothing confounded" {
   expect code == 0
   expect output.count("Which would you rent?") == 6
   expect output.contains(`rent ["$900", "$1,200", "$1,500"]: [24, 24, 24]`)
-  expect output.contains("Errors of 0.1 need 351 respondents, or 197 once")
+  expect output.contains("Errors of 0.1 need 351 respondents, or 198 once")
   expect output.ends_with("Every effect can be told apart.\n")
 }

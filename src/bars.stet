@@ -42,20 +42,29 @@ pub fn Bar.pairs(self, model: Model) -> List<Pair> {
   @measured.map(at => model.pairs[at])
 }
 
-fn Bar.is_met_by(self, errors: [F64?]) -> Bool {
+// The largest error that another design has for those comparisons, or none if it has lost one.
+pub fn Bar.largest_of(self, errors: [F64?]) -> F64? {
+  proved require errors.size == @errors.size
+
+  own = @measured.map(at => errors[at])
+  if own.any(error => error is none) { none } else { precision.largest(own) }
+}
+
+pub fn Bar.is_met_by(self, errors: [F64?]) -> Bool {
   proved require errors.size == @errors.size
   claim if result { is_no_worse(errors, @errors) }
 
   @measured.all(at => errors[at] is some(value) and value <= @largest)
 }
 
-// A bar for each number, from 1. One whose errors are too extreme has no comparisons to keep.
-pub fn bars_of(model: Model, original: [Version]) -> List<Bar> {
+// A bar for each number of respondents, from 1, that leaves some version unanswered. One whose
+// errors are too extreme has no comparisons to keep.
+pub fn early_bars(model: Model, original: [Version]) -> List<Bar> {
   proved require design.are_all_fair(model.study, original)
-  claim result.size == original.size and are_bars_of(result, model, original)
+  claim result.size == max(0, original.size - 1) and are_bars_of(result, model, original)
 
   var turnout = Turnout.new(model), bars = List<Bar>()
-  for at in 0..original.size {
+  for at in 0..original.size - 1 {
     invariant identical(turnout.model, model) and turnout.answered == original[..at]
     invariant bars.size == at and are_bars_of(bars, model, original)
 
@@ -71,15 +80,15 @@ pub fn bars_of(model: Model, original: [Version]) -> List<Bar> {
 // Errors that are too extreme always fall short, even if the original's were. They could leave it
 // in doubt whether one respondent fewer would do, and get a count refused that used to be given.
 pub fn last_miss(bars: [Bar], model: Model, versions: [Version]) -> Int? {
-  proved require design.are_all_fair(model.study, versions) and bars.size == versions.size
+  proved require design.are_all_fair(model.study, versions) and bars.size <= versions.size
   proved require every bar in bars { bar.errors.size == model.pairs.size }
-  claim if result is some(respondents) { 1 <= respondents <= versions.size }
+  claim if result is some(respondents) { 1 <= respondents <= bars.size }
   claim if result is none {
-    every n in 1..=versions.size { model.errors(versions, n) never fails }
+    every n in 1..=bars.size { model.errors(versions, n) never fails }
   }
 
   claim if result is none {
-    every n in 1..=versions.size {
+    every n in 1..=bars.size {
       if model.errors(versions, n) returns errors { is_no_worse(errors, bars[n - 1].errors) }
     }
   }

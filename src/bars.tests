@@ -10,13 +10,13 @@ const bc: Question = [[1], [2]]
 
 fn miss_of(original: Design, versions: [Version], given: [Guess] = []) -> Int? {
   model = Model.new(original.study, given)
-  last_miss(bars_of(model, original.versions), model, versions)
+  last_miss(early_bars(model, original.versions), model, versions)
 }
 
 test "each number's bar has the comparisons that it measures, and their largest error" {
-  design = brands(3, [[], [bc], [ab]])
+  design = brands(3, [[], [bc], [ab], [ac]])
   model = Model.new(design.study, [])
-  bars = bars_of(model, design.versions)
+  bars = early_bars(model, design.versions)
   expect bars.map(bar => bar.pairs(model)) == [[], [model.pairs[2]], model.pairs]
   expect bars.map(bar => bar.largest) == [0.0, 2.0, (8.0).sqrt()]
 }
@@ -42,4 +42,10 @@ test "errors that are too extreme set no bar, and never meet one" {
   design = Design.review(unordered([2, 2, 2]), [even + [lopsided], [milder]])
   expect miss_of(design, [even, [milder, milder]], given) is none
   expect miss_of(design, design.versions, given) == 1
+}
+
+test "another design is judged on just the bar's comparisons, and has to measure them all" {
+  bar = Bar.new([1.0, none, 3.0])
+  expect bar.largest_of([2.0, 9.0, 1.0]) == 2.0
+  expect bar.largest_of([none, 1.0, 1.0]) is none
 }

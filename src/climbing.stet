@@ -2,42 +2,34 @@
 
 import random { Rng }
 import ./coverage
-import ./forecast { Forecast }
-import ./outlook { score_of }
+import ./outlook { Outlook }
 import ./precision { Model }
 import ./revision { Revision }
 import ./rules { Question }
 import ./sampling
 import ./study { Study }
 
-// Tries one change for each alternative. `levels` has those that each feature may use, and `focus`
-// is for `score_of`.
+// Tries one change for each alternative. `levels` has those that each feature may use.
 pub fn climb(
   edit revision: Revision,
-  edit forecast: Forecast,
+  edit outlook: Outlook,
   model: Model,
   levels: [List<Int>],
-  focus: Int,
   edit rng: Rng,
 ) {
-  proved require revision.study == model.study and forecast.features == model.study.features
+  proved require revision.study == model.study and outlook.features == model.study.features
   proved require coverage.are_levels_of(model.study.features, levels)
-  claim revision.study == model.study and forecast.features == model.study.features
+  claim revision.study == model.study and outlook.features == model.study.features
   claim revision.original == old revision.original
 
-  var score = score_of(forecast.variances, focus)
   for at in 0..revision.original.size {
     for alternative in 0..revision.original[at].size {
       question =
         varied(model.study, levels, revision.questions[at], alternative, edit rng) else continue
       if not revision.allows(model.study, at, question) { continue }
 
-      change = forecast.replacing(model.worths, revision.questions[at], question) else continue
-      new_score = score_of(change.variances, focus)
-      if new_score <= score {
+      if outlook.try_replacing(model.worths, revision.questions[at], question) {
         revision.replace(at, question)
-        forecast.apply(change)
-        score = new_score
       }
     }
   }

@@ -1,23 +1,16 @@
-import ./covariance { Information }
 import ./design { Version }
 import ./samples { tree_study, unordered }
 
 // Climbs with the given levels, and watches the comparisons among them.
 fn climbed(study: Study, levels: [List<Int>], version: Version, seed: Int) -> Version {
   model = Model.new(study, [])
-  unknowns = coverage.all_but_baselines(levels)
   pairs = model.pairs.filter(pair => {
     levels[pair.feature].has(pair.earlier) and levels[pair.feature].has(pair.later)
   })
 
-  covariance = Information.new(study.features, model.worths, unknowns, [version], 1, 1e-4)
-      .covariance()
-    else panic("it has an inverse")
-  var forecast = Forecast.new(study.features, covariance, unknowns, pairs)
+  var outlook = Outlook.new(model, [version], levels, pairs, 2.0, 4) else panic("it has a forecast")
   var revision = Revision.new(study, version), rng = random.new(seed)
-  for _ in 0..100 {
-    climb(edit revision, edit forecast, model, levels, 4, edit rng)
-  }
+  for _ in 0..100 { climb(edit revision, edit outlook, model, levels, edit rng) }
 
   revision.version()
 }

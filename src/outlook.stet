@@ -15,7 +15,7 @@ import ./study { Feature, Setting }
 
 // How much the versions so far count against the whole design, for the same gain in information.
 // Many designs are about equally sharp, and this picks one that's also sharp for fewer respondents.
-const early_weight = 0.3
+const early_weight = 0.1
 
 // Stands for one number of respondents, short of one for each version.
 type Stage {
@@ -78,15 +78,15 @@ pub fn Outlook.new(
 }
 
 // Gets ready for changes to the version at this position. After the first call, the versions have
-// to be taken in order.
+// to be taken in order. `bars` has the early ones.
 pub fn Outlook.turn_to(edit self, at: Size, model: Model, revisions: [Revision], bars: [Bar]) {
-  proved require @features == model.study.features and bars.size == revisions.size
+  proved require @features == model.study.features and bars.size <= revisions.size
   proved require every revision in revisions { revision.study == model.study }
   proved require every bar in bars { bar.errors.size == model.pairs.size }
   claim @features == model.study.features
 
   if not @stages.is_empty() { _ = @stages.remove(0) }
-  for last in at + @stages.size..revisions.size - 1 {
+  for last in at + @stages.size..bars.size {
     if @stages.size >= @reach { break }
     @stages.push(@next_stage(model, revisions[..last + 1], bars[last]) else break)
   }
@@ -157,10 +157,10 @@ fn Outlook.next_stage(self, model: Model, revisions: [Revision], bar: Bar) -> St
   Stage.new(try forecast_of(model, versions, @unknowns, watched, prior), prior, bar)
 }
 
-// The ceiling leaves room for rounding, so that a tie is allowed. But however high the bar is, it
-// stays below the variance that a lost comparison would get from the prior.
+// The prior makes a forecast a shade low, so a tie with the bar is under the ceiling. However high
+// the bar is, the ceiling stays below the variance that the prior leaves a lost comparison with.
 fn Stage.new(take forecast: Forecast, prior: F64, bar: Bar) -> Stage {
-  Stage { forecast, prior, ceiling: min(bar.largest * bar.largest * (1.0 + 1e-6), 1e-3 / prior) }
+  Stage { forecast, prior, ceiling: min(bar.largest * bar.largest, 1e-3 / prior) }
 }
 
 fn Stage.add_cost(self, edit cost: Cost, variances: [F64], focus: Int) {
@@ -189,7 +189,7 @@ fn reach_of(versions: [Version], unknown_count: Int) -> Int {
 // shows a comparison that would go unmeasured as having a huge variance. With any less than this,
 // the forecast's rounding would swamp it.
 fn prior_for(largest_error: F64) -> F64 {
-  (1e-6 / (largest_error * largest_error)).clamp(1e-12, 1e-3)
+  (1e-7 / (largest_error * largest_error)).clamp(1e-12, 1e-3)
 }
 
 fn forecast_of(
@@ -211,7 +211,7 @@ fn forecast_of(
 
 // Stands in for the largest variance, which no one change can lower once several share it. This is
 // the variances' p-norm, where p is 2 to the power of `focus`, so a higher focus is closer to it.
-pub fn score_of(variances: [F64], focus: Int) -> F64 {
+fn score_of(variances: [F64], focus: Int) -> F64 {
   var largest = 0.0
   for variance in variances { largest = max(largest, variance) }
 

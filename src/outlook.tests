@@ -1,4 +1,4 @@
-import ./bars { bars_of }
+import ./bars { early_bars }
 import ./cases { brands }
 
 const ab: Question = [[0], [1]]
@@ -19,7 +19,7 @@ fn accepts(
     Outlook.new(model, versions, [[0, 1, 2]], model.pairs, 2.0, 4) else panic("it has a forecast")
   revisions = versions.map(version => Revision.new(model.study, version))
   for turn in 0..=at {
-    outlook.turn_to(turn, model, revisions, bars_of(model, original))
+    outlook.turn_to(turn, model, revisions, early_bars(model, original))
   }
 
   outlook.try_replacing(model.worths, removed, added)

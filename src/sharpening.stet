@@ -2,14 +2,12 @@
 // that a researcher would be given decide whether they're kept.
 
 import random
-import ./bars
+import ./bars { Bar }
 import ./climbing
-import ./comparisons { Pair }
-import ./covariance { Information }
 import ./coverage
 import ./design { Design, Version }
-import ./forecast { Forecast }
 import ./guesses { BadGuess, Guess }
+import ./outlook { Outlook }
 import ./precision { Model, PrecisionError }
 import ./revision { Revision }
 import ./study { Feature }
@@ -26,80 +24,122 @@ pub fn sharpen(original: Design, seed: Int, given: [Guess], effort: Int) -> Desi
   }
 
   claim if succeeds and result.versions != original.versions {
-    precision.standard_errors(result, original.versions.size, given) never fails :too_extreme
+    every respondents in 1..=original.versions.size {
+      precision.standard_errors(result, respondents, given) never fails :too_extreme
+    }
   }
 
   claim if succeeds and effort == 0 { result.versions == original.versions }
-  claim if succeeds
-      and result.versions != original.versions
-      and precision.standard_errors(original, original.versions.size, given) returns before
-      and precision.standard_errors(result, original.versions.size, given) returns after {
-    bars.is_no_worse(precision.values_of(after), precision.values_of(before))
+  claim if succeeds and result.versions != original.versions {
+    every respondents in 1..=original.versions.size {
+      if precision.standard_errors(original, respondents, given) returns before
+          and precision.standard_errors(result, respondents, given) returns after {
+        bars.is_no_worse(precision.values_of(after), precision.values_of(before))
+      }
+    }
   }
 
   if effort < 0 { fail :negative_effort }
 
   model = Model.new(original.study, given)
-  before = model.errors(original.versions, original.versions.size)
-  design.report(original.study, sharpest(model, original.versions, before, seed, effort))
+  whole = Bar.new(model.errors(original.versions, original.versions.size))
+  design.report(original.study, sharpest(model, original.versions, whole, seed, effort))
 }
 
-// `before` has these versions' errors.
+// `whole` is what these versions achieve with one respondent each.
 fn sharpest(
   model: Model,
   versions: [Version],
-  before: [F64?],
+  whole: Bar,
   seed: Int,
   effort: Int,
 ) -> List<Version> {
-  proved require design.are_all_fair(model.study, versions) and before.size == model.pairs.size
+  proved require design.are_all_fair(model.study, versions)
+    and whole.errors.size == model.pairs.size
   claim design.are_all_fair(model.study, result)
   claim are_no_duller(model.study.features, result, versions)
   claim if effort == 0 { result == versions }
-  claim if result != versions { model.errors(result, versions.size) never fails }
-  claim if result != versions and model.errors(result, versions.size) returns after {
-    bars.is_no_worse(after, before)
+  claim if result != versions {
+    every n in 1..=versions.size { model.errors(result, n) never fails }
   }
 
-  watched = among_measured(model.pairs, before)
+  claim if result != versions and model.errors(result, versions.size) returns after {
+    bars.is_no_worse(after, whole.errors)
+  }
+
+  claim if result != versions {
+    every n in 1..versions.size {
+      if model.errors(versions, n) returns before and model.errors(result, n) returns after {
+        bars.is_no_worse(after, before)
+      }
+    }
+  }
+
+  watched = whole.pairs(model)
+  var best = copy versions, best_error = whole.largest
+  if watched.is_empty() or effort == 0 { return best }
+
   levels = coverage.shown_levels(model.study.features, versions.flat_map(version => version))
-  var best = copy versions, best_error = precision.largest(before)
-  if watched.is_empty() { return best }
-
-  var revisions = versions.map(version => Revision.new(model.study, version))
+  var passed = versions.map(version => Revision.new(model.study, version))
+  var trial = copy passed, left_alone: Size = 0
   var rng = random.new(seed)
+  early = bars.early_bars(model, versions)
   for round in 0..effort {
-    invariant are_revisions_of(revisions, model, versions)
+    invariant are_revisions_of(passed, model, versions) and are_revisions_of(trial, model, versions)
 
-    // Wherever the search wanders, the questions that would be returned have passed the check
-    // below.
+    // Wherever the search wanders, the questions that would be returned have met every bar.
+    invariant if best != versions {
+      every n in 1..=versions.size { model.errors(best, n) never fails }
+    }
+
     invariant if best != versions and model.errors(best, versions.size) returns after {
-      bars.is_no_worse(after, before)
+      bars.is_no_worse(after, whole.errors)
     }
 
-    // Each round starts from a fresh forecast, so that its rounding doesn't build up.
-    var forecast =
-      forecast_of(model, versions_of(revisions), levels, watched, best_error) else break
-    var trial = copy revisions
-    for edit revision in trial {
-      climbing.climb(edit revision, edit forecast, model, levels, focus_in(round, effort), edit rng)
+    invariant if best != versions {
+      every n in 1..=early.size {
+        if model.errors(best, n) returns after { bars.is_no_worse(after, early[n - 1].errors) }
+      }
     }
 
-    // A round is forgotten if it leads to questions that can't be judged, or measure less.
+    // Each round starts from fresh forecasts, so that their rounding doesn't build up.
+    focus = focus_in(round, effort)
+    var outlook =
+      Outlook.new(model, versions_of(trial), levels, watched, best_error, focus) else break
+    for at in left_alone..trial.size {
+      outlook.turn_to(at, model, trial, early)
+      climbing.climb(edit trial[at], edit outlook, model, levels, edit rng)
+    }
+
+    if not is_checked_after(round, effort, versions.size) { continue }
+
+    // The rounds since the last check are forgotten if they miss an early bar, or lead to questions
+    // that can't be judged or measure less. The forecasts might repeat a miss, so the next rounds
+    // leave its versions alone, unless they just did.
     proposed = versions_of(trial)
-    after = model.errors(proposed, versions.size) catch _ { continue }
-    errors = among_measured(after, before)
-    if errors.any(error => error is none) { continue }
-
-    revisions = trial
-    error = precision.largest(errors)
-    if error < best_error * (1.0 - least_gain) and has_no_larger_error(after, before) {
-      best = proposed
-      best_error = error
+    miss = bars.last_miss(early, model, proposed)
+    judged: List<F64?>? = model.errors(proposed, versions.size) catch _ { none }
+    left_alone = if miss is some(count) and count > left_alone { count } else { 0 }
+    if miss is none and judged is some(after) and whole.largest_of(after) is some(error) {
+      passed = copy trial
+      if error < best_error * (1.0 - least_gain) and whole.is_met_by(after) {
+        best = proposed
+        best_error = error
+      }
+    } else {
+      trial = copy passed
     }
   }
 
   best
+}
+
+// A check inverts a matrix for each version, so a long design only gets ten. The last round always
+// has one.
+fn is_checked_after(round: Int, effort: Int, version_count: Size) -> Bool {
+  proved require 0 <= round < effort
+
+  (effort - 1 - round) % max(1, min(version_count, effort.ceil_div(10))) == 0
 }
 
 // The search starts by lowering all the large errors, and ends on just the largest.
@@ -107,52 +147,8 @@ fn focus_in(round: Int, effort: Int) -> Int {
   (2.0 + 6.0 * (F64(round) + 1.0) / F64(effort)).to_int_clamped()
 }
 
-// Every level starts with a trace of information. So the forecast works whatever is confounded, and
-// shows a comparison that would go unmeasured as having a huge variance.
-fn forecast_of(
-  model: Model,
-  versions: [Version],
-  levels: [List<Int>],
-  watched: [Pair],
-  largest_error: F64,
-) -> Forecast? {
-  proved require design.are_all_fair(model.study, versions)
-  proved require coverage.are_levels_of(model.study.features, levels)
-  proved require every pair in watched { comparisons.is_pair_of(model.study.features, pair) }
-  claim if result is some(forecast) { forecast.features == model.study.features }
-
-  // Any less than this, and the forecast's rounding would swamp it.
-  prior = max(1e-4 / (largest_error * largest_error), 1e-12)
-  features = model.study.features
-  unknowns = coverage.all_but_baselines(levels)
-  information = Information.new(features, model.worths, unknowns, versions, versions.size, prior)
-  Forecast.new(features, try information.covariance(), unknowns, watched)
-}
-
 fn versions_of(revisions: [Revision]) -> List<Version> {
   revisions.map(revision => revision.version())
-}
-
-// Given an item for each comparison, returns those of the comparisons that have an error.
-fn among_measured<T: Copy>(items: [T], errors: [F64?]) -> List<T> {
-  proved require items.size == errors.size
-
-  var kept = List<T>()
-  for at, item in items {
-    if errors[at] is not none { kept.push(item) }
-  }
-
-  kept
-}
-
-fn has_no_larger_error(after: [F64?], before: [F64?]) -> Bool {
-  proved require after.size == before.size
-  claim if result { bars.is_no_worse(after, before) }
-
-  limit = before.filter_map(error => error).max() else return true
-  every at, error in before {
-    error is none or (after[at] is some(value) and value <= limit)
-  }
 }
 
 // For claims.
