@@ -69,6 +69,7 @@ pub fn BlindSpots.after(self, questions: [Question]) -> BlindSpots {
 
   var left = copy self
   for question in questions {
+    if left.shifts.is_empty() { break }
     for other in question[1..] { left.compare(question[0], other) }
   }
 

@@ -55,6 +55,7 @@ pub fn shown_levels(features: [Feature], questions: [Question]) -> List<List<Int
     var is_shown = List.filled(features[feature].levels.size, false)
     for question in questions {
       for alternative in question { is_shown[alternative[feature]] = true }
+      if not is_shown.has(false) { break }
     }
 
     List.filled_by(is_shown.size, level => level).filter(level => is_shown[level])

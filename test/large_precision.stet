@@ -27,8 +27,21 @@ fn check_many_levels() {
   if errors.count(error => error.value is not none) < 30 { panic("a comparison was lost") }
 }
 
+// Every number of respondents is checked, but the time mustn't grow with the square of the
+// versions.
+fn check_many_versions() {
+  study = Study.new([feature("price", 4), feature("brand", 3), feature("color", 2)])
+  plan = Plan { versions: 20_000, questions: 8, alternatives: 2, seed: 1, effort: 0 }
+  design = choices.draw(study, plan)
+  start = Clock.monotonic()
+  sharp = choices.sharpen(design, 1, effort: 3)
+  check_time("20,000 versions", start, 20s)
+  if sharp == design { panic("nothing was gained") }
+}
+
 fn main() {
   check_many_levels()
+  check_many_versions()
 
   level_counts = [5, 5, 4, 4, 3, 3, 2, 2]
   study = Study.new(List.filled_by(8, at => feature("{at}", level_counts[at])))
