@@ -174,3 +174,33 @@ test "no number of respondents is worse off, however many versions there are" (s
 
   check_every_number(design, sharp, given)
 }
+
+test "a first version that's too extreme to judge doesn't stop sharpening, or leave a count in doubt" {
+  given = ["a", "b", "c"].map(name => guess(name, [-10.0, 10.0]))
+  even: Version = [[[1, 0, 0], [0, 1, 0]], [[1, 0, 0], [0, 0, 1]]]
+  lopsided: Question = [[0, 0, 0], [1, 1, 1]]
+  milder: Question = [[0, 0, 0], [1, 0, 0]]
+  design = Design.review(unordered([2, 2, 2]), [even + [lopsided], even, [milder]])
+  expect errors_with(design, 1, given) fails :too_extreme
+
+  sharp = sharpen(design, 1, given, 200)
+  check_every_number(design, sharp, given)
+  expect needed(sharp, 1000.0, given) < needed(design, 1000.0, given)
+  expect needed(sharp, 1e14, given) == 1
+}
+
+// The first versions have nothing to spare, so the search's changes to them keep missing their
+// bars.
+test "versions that are added to a sharpened design are sharpened too" {
+  study = unordered([4, 3, 2])
+  plan = Plan { versions: 30, questions: 4, alternatives: 2, seed: 1, effort: 0 }
+  given = [guess("a", [0.0, 0.5, 1.0, 1.5])]
+  first = sharpen(drawing.draw(study, plan), 1, given, 200)
+  added = drawing.draw(study, Plan { ..plan, seed: 2 })
+  design = Design.review(study, first.versions + added.versions)
+  sharp = sharpen(design, 1, given, 200)
+  check_every_number(design, sharp, given)
+  expect needed(sharp, 0.02, given)
+    < needed(first, 0.02, given) * 102 / 100
+    < needed(design, 0.02, given)
+}
