@@ -64,3 +64,8 @@
 - Sharpening only uses levels that the design already shows. A question may only have an alternative
   that's at least as good as another if the question in its place had one. If nothing better is
   found, the questions come back unchanged.
+- Of two changes that are about as good for the whole design, sharpening prefers the one that's
+  better for fewer respondents.
+- Sharpening only returns new questions if no number of respondents up to the number of versions is
+  too extreme for them, even one that was for the original. That could otherwise get a target
+  refused that used to have an answer, against rule 11.
