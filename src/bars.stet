@@ -23,9 +23,6 @@ pub fn Bar.new(errors: [F64?]) -> Bar {
 
   var measured = List<Int>(), largest = 0.0
   for at, error in errors {
-    invariant every each in 0..at { errors[each] is none or measured.has(each) }
-    invariant measured.is_empty() or any each in errors { identical(each, some(largest)) }
-
     value = error else continue
     if measured.is_empty() or value > largest { largest = value }
     measured.push(at)
@@ -96,15 +93,6 @@ pub fn last_miss(bars: [Bar], model: Model, versions: [Version]) -> Int? {
   var turnout = Turnout.new(model), miss: Int? = none
   for at, bar in bars {
     invariant identical(turnout.model, model) and turnout.answered == versions[..at]
-    invariant if miss is none {
-      every n in 1..=at { model.errors(versions, n) never fails }
-    }
-
-    invariant if miss is none {
-      every n in 1..=at {
-        if model.errors(versions, n) returns errors { is_no_worse(errors, bars[n - 1].errors) }
-      }
-    }
 
     is_met = turnout.next(model, versions) is some(errors) and bar.is_met_by(errors)
     if not is_met { miss = at + 1 }

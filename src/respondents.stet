@@ -51,6 +51,8 @@ fn fewest(model: Model, versions: [Version], target: F64) -> Int fails Precision
   while enough - too_few > 1 {
     decreases enough - too_few
     invariant 0 <= too_few < enough <= max_respondents + 1
+
+    // The upper end is enough and the lower one isn't, once each has been tried.
     invariant enough > max_respondents or is_enough(model, versions, enough, target) returns true
     invariant too_few == 0
       or is_in_doubt
