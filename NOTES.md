@@ -1,5 +1,10 @@
 # Notes
 
+## Open questions
+- Should today's offer be let off rules 1 to 3? The ticket doesn't say so, so it isn't. An offer with
+  a forbidden combination is refused, and so is one that's best or worst on everything where every
+  feature has an order, even though it's what people really have.
+
 ## Rules that must always hold
 1. Nobody is shown an alternative with a combination that I forbade.
 2. No question shows the same alternative twice.
@@ -22,6 +27,9 @@
     and no more questions have an alternative that's at least as good as another on every feature.
 11. If a target needed no more respondents than there are versions, it needs no more of them after
     sharpening than before.
+12. Once I add today's offer, every question ends with exactly the offer that I named.
+13. Adding it gives me as many versions and questions as I gave, each question with one more
+    alternative, or else I'm told why not. I'm never told that the offer can't be added when it can.
 
 ## Other rules
 - Where a feature with several levels has no order, only an alternative that's at least as good as
@@ -69,3 +77,9 @@
 - Sharpening only returns new questions if no number of respondents up to the number of versions is
   too extreme for them, even one that was for the original. That could otherwise get a target
   refused that used to have an answer, against rule 11.
+- Today's offer keeps rules 1 to 3 like any alternative. Where a question would break them with the
+  offer in it, as few of its made-up alternatives as possible are replaced. The rest keep their
+  places. A made-up alternative that's the same as the offer is replaced too.
+- An offer's names are checked first, then whether it's forbidden, and then the questions in order.
+  A pair that names a feature again, with an unknown level, is refused for the level.
+- A design with no questions shows nobody the offer, so it takes even a forbidden one.
