@@ -23,6 +23,8 @@ import ./src/drawing
 import ./src/effects
 import ./src/exhaustive
 import ./src/guesses as guessing
+import ./src/offering
+import ./src/offers
 import ./src/precision
 import ./src/respondents as counting
 import ./src/rules
@@ -56,6 +58,9 @@ pub type GuessFault = guessing.GuessFault
 pub type Comparison = comparisons.Comparison
 pub type StandardError = precision.StandardError
 pub type PrecisionError = precision.PrecisionError
+
+pub type BadOffer = offers.BadOffer
+pub type OfferFault = offers.OfferFault
 
 // Draws the questionnaires that the plan asks for.
 pub fn draw(study: Study, plan: Plan) -> Design fails DrawError {
@@ -195,4 +200,9 @@ pub fn sharpen(design: Design, seed: Int, guesses: [Guess] = [], effort: Int = 2
   }
 
   sharpening.sharpen(design, seed, guesses, effort)
+}
+
+// Ends every question with today's offer, which is a (feature, level) for each feature.
+pub fn add_offer(design: Design, offer: [(Text, Text)]) -> Design fails BadOffer | UnfairQuestion {
+  offering.add_offer(design, offer)
 }

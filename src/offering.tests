@@ -1,0 +1,93 @@
+import ./design { Version }
+import ./precision
+import ./respondents
+import ./study { Feature, Study }
+
+fn shirts(versions: [Version]) -> Design {
+  study = Study.new([
+    Feature { name: "brand", levels: ["A", "B", "C"] },
+    Feature { name: "color", levels: ["red", "blue"] },
+  ])
+
+  Design.review(study, versions)
+}
+
+fn apartments(versions: [Version], forbidden: [List<(Text, Text)>] = []) -> Design {
+  features = [
+    Feature { name: "rent", levels: ["$900", "$1,200", "$1,500"], order: :best_first },
+    Feature { name: "size", levels: ["studio", "1 bedroom", "2 bedrooms"], order: :worst_first },
+  ]
+
+  Design.review(Study.new(features, forbidden), versions)
+}
+
+const without_c: Version = [[[0, 0], [1, 1]], [[0, 1], [1, 0]]]
+const red_c: List<(Text, Text)> = [("brand", "C"), ("color", "red")]
+
+test "the offer ends each question, and is counted and measured like any alternative" {
+  original = shirts([without_c])
+  expect original.confounds is [:unmeasured(effect)] and effect.level == "C"
+
+  offered = add_offer(original, red_c)
+  expect offered.study == original.study
+  expect offered.versions == [[[[0, 0], [1, 1], [2, 0]], [[0, 1], [1, 0], [2, 0]]]]
+  expect offered.level_counts == [[2, 2, 2], [4, 2]]
+  expect offered.pair_counts[0][1][2] == [2, 0]
+  expect offered.confounds.is_empty()
+}
+
+test "the errors and the respondents needed count the offer" {
+  offered = add_offer(shirts([without_c]), red_c)
+  errors = precision.standard_errors(offered, 100, [])
+  expect errors.map(error => error.value.map(value => value.to_fixed(4)) else "none")
+    == ["0.1732", "0.1936", "0.1936", "0.1732"]
+  expect respondents.needed(offered, 0.15, []) == 167
+}
+
+test "versions and questions of any size keep their order" {
+  original = shirts([[[[0, 0], [1, 1], [2, 1]]], [], [[[1, 0], [0, 1]], [[2, 1], [0, 0]]]])
+  offered = add_offer(original, [("color", "red"), ("brand", "C")])
+  expect offered.versions == [
+    [[[0, 0], [1, 1], [2, 1], [2, 0]]],
+    [],
+    [[[1, 0], [0, 1], [2, 0]], [[2, 1], [0, 0], [2, 0]]],
+  ]
+  expect offered.level_counts == [[3, 2, 5], [6, 4]]
+}
+
+test "a design with no versions still has none" {
+  offered = add_offer(shirts([]), red_c)
+  expect offered.versions.is_empty() and offered.level_counts == [[0, 0, 0], [0, 0]]
+  expect offered.pair_counts == shirts([]).pair_counts
+}
+
+test "a bad offer is refused, even if there's no question to put it in" {
+  original = each(shirts([without_c]), shirts([]))
+  expect add_offer(original, [("brand", "D"), ("color", "red")]) fails BadOffer {
+    feature: "brand",
+    fault: :unknown_level("D"),
+  }
+
+  expect add_offer(original, [("size", "big"), ("brand", "D")]) fails BadOffer {
+    feature: "size",
+    fault: :unknown_feature,
+  }
+
+  expect add_offer(original, [("color", "red"), ("color", "red"), ("brand", "D")]) fails BadOffer {
+    feature: "color",
+    fault: :repeated_feature,
+  }
+
+  expect add_offer(original, [("brand", "C")]) fails BadOffer {
+    feature: "color",
+    fault: :missing_feature,
+  }
+
+  expect add_offer(original, []) fails BadOffer { feature: "brand", fault: :missing_feature }
+}
+
+test "an offer that's a trade-off with each apartment changes none of them" {
+  offered = add_offer(apartments([[[[0, 0], [2, 2]]]]), [("rent", "$1,200"), ("size", "1 bedroom")])
+  expect offered.versions == [[[[0, 0], [2, 2], [1, 1]]]]
+  expect offered.level_counts == [[1, 1, 1], [1, 1, 1]]
+}
