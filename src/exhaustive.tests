@@ -1,15 +1,6 @@
 import random
-import ./samples { one_allowed_brand, ordered, possible_study, tiny_inputs, unordered }
-
-fn every_alternative(study: Study) -> List<Alternative> {
-  var alternatives: List<Alternative> = [[]]
-  for feature in study.features {
-    alternatives = alternatives.flat_map(start => {
-      List.filled_by(feature.levels.size, level => start + [level])
-    })
-  }
-
-  alternatives
+import ./samples {
+  every_alternative, one_allowed_brand, ordered, possible_study, tiny_inputs, unordered,
 }
 
 // Tries every way to fill the question from the rest, with no shortcuts.

@@ -1,7 +1,7 @@
 // Builds studies for the other tests.
 
 import random { Rng }
-import ./rules { Question }
+import ./rules { Alternative, Question }
 import ./sampling
 import ./study { Feature, Order, Study }
 
@@ -46,6 +46,18 @@ pub fn tiny_inputs(edit rng: Rng) -> (List<Feature>, List<List<(Text, Text)>>) {
   })
 
   (features, forbidden)
+}
+
+// Forbidden ones are included.
+pub fn every_alternative(study: Study) -> List<Alternative> {
+  var alternatives: List<Alternative> = [[]]
+  for feature in study.features {
+    alternatives = alternatives.flat_map(start => {
+      List.filled_by(feature.levels.size, level => start + [level])
+    })
+  }
+
+  alternatives
 }
 
 // A study with more features than a test could search, and a question that's known to be fair.
