@@ -70,7 +70,7 @@ pub fn can_share(study: Study, first: [Int], second: [Int]) -> Bool {
 }
 
 // A single level needs no ranking, so its feature counts as ordered whatever it declares.
-fn is_fully_ordered(features: [Feature]) -> Bool {
+pub fn is_fully_ordered(features: [Feature]) -> Bool {
   features.all(feature => feature.order != :unordered or feature.levels.size <= 1)
 }
 
