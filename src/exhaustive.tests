@@ -1,12 +1,7 @@
 import random
 import ./samples {
-  every_alternative, one_allowed_brand, ordered, possible_study, tiny_inputs, unordered,
-}
-
-// Tries every way to fill the question from the rest, with no shortcuts.
-fn can_fill(study: Study, question: Question, size: Int, rest: [Alternative]) -> Bool {
-  if question.size == size { return rules.find_fault(study, question) is none }
-  any at, next in rest { can_fill(study, question + [next], size, rest[at + 1..]) }
+  every_alternative, has_filling, one_allowed_brand, ordered, possible_study, tiny_inputs,
+  unordered,
 }
 
 test "a study is called impossible exactly when it has no fair question" (seed: Int) {
@@ -20,7 +15,7 @@ test "a study is called impossible exactly when it has no fair question" (seed: 
   finding = search(study, size, Int.max_value())
   if allowed.is_empty() {
     expect finding == :all_forbidden
-  } else if can_fill(study, [], size, allowed) {
+  } else if has_filling(study, [], size, allowed) {
     expect finding is :found(question) and rules.find_fault(study, question) is none
   } else {
     expect finding == :no_fair_question

@@ -30,6 +30,9 @@ pub fn Pool.new(features: [Feature]) -> Pool {
   Pool { regions: [regions.whole(features)], features: proof_only(copy features) }
 }
 
+// What it costs to copy the pool.
+pub fn Pool.region_count(self) -> Size { @regions.size }
+
 // Removes and returns an alternative that suits the vacancy, or none if the pool has no such one.
 pub fn Pool.take_next(
   edit self,

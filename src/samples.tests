@@ -60,6 +60,12 @@ pub fn every_alternative(study: Study) -> List<Alternative> {
   alternatives
 }
 
+// Tries every way to fill the question from the rest, with no shortcuts.
+pub fn has_filling(study: Study, question: Question, size: Int, rest: [Alternative]) -> Bool {
+  if question.size == size { return rules.find_fault(study, question) is none }
+  any at, next in rest { has_filling(study, question + [next], size, rest[at + 1..]) }
+}
+
 // A study with more features than a test could search, and a question that's known to be fair.
 pub data Possible {
   features: List<Feature>,

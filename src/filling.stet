@@ -1,0 +1,80 @@
+// Settles whether some alternatives can be made up into a fair question, by trying each set of
+// others that could join them.
+
+import random { Rng }
+import ./budget { Budget, OutOfSteps }
+import ./pool { Pool, Vacancy }
+import ./rules { Alternative, Question }
+import ./study { Study }
+
+// The start of a question, and the alternatives that haven't been tried after it.
+type Attempt { chosen: Question, untried: Pool }
+
+// Follows the kept alternatives with a new one for each model, and tries those that are like their
+// models first. Returns none if no such question is fair.
+pub fn fill(
+  study: Study,
+  kept: Question,
+  models: [Alternative],
+  edit rng: Rng,
+  edit budget: Budget,
+) -> Question? fails OutOfSteps {
+  proved require rules.are_complete(study.features, kept) and rules.has_no_repeat(kept)
+  proved require rules.are_complete(study.features, models)
+  claim budget.steps_left <= old budget.steps_left
+  claim if succeeds and result is some(question) {
+    is_filling(study, kept, kept.size + models.size, question)
+  }
+
+  claim if succeeds and result is none { not can_fill(study, kept, kept.size + models.size) }
+
+  // The search only looks for a rival in the last place, so it would be slow to find there's none.
+  if models.size > 1 {
+    var fresh = Pool.new(study.features)
+    vacancy = Vacancy { chosen: kept, needs_rival: true, model: models[0] }
+    if fresh.take_next(study, vacancy, edit rng, edit budget) is none { return none }
+  }
+
+  var attempts: List<Attempt> = [Attempt { chosen: kept, untried: Pool.new(study.features) }]
+  while attempts.pop() is some(attempt) {
+    decreases budget.steps_left
+
+    budget.spend(1)
+    chosen = attempt.chosen
+    at = chosen.size - kept.size
+    if at == models.size {
+      if rules.find_fault(study, chosen) is none { return chosen }
+      budget.spend_on_comparing(chosen.size, chosen.size)
+      continue
+    }
+
+    var untried = attempt.untried
+    vacancy = Vacancy { chosen, needs_rival: at == models.size - 1, model: models[at] }
+    next = untried.take_next(study, vacancy, edit rng, edit budget) else continue
+
+    // The questions that have it are tried first, and then those that don't.
+    budget.spend(untried.region_count())
+    attempts.push(Attempt { chosen, untried })
+    attempts.push(Attempt { chosen: chosen + [next], untried })
+  }
+
+  none
+}
+
+// For claims.
+
+// Whether it's a fair question of this size, with all of the kept alternatives in some order.
+pub spec fn is_filling(
+  study: Study,
+  kept: [Alternative],
+  size: Int,
+  question: [Alternative],
+) -> Bool {
+  question.size == size
+    and rules.is_fair(study, question)
+    and every alternative in kept { question.has(alternative) }
+}
+
+pub spec fn can_fill(study: Study, kept: [Alternative], size: Int) -> Bool {
+  any question: Question { is_filling(study, kept, size, question) }
+}
