@@ -1,0 +1,119 @@
+// Makes room for today's offer in a question that would be unfair with it, by replacing some of its
+// made-up alternatives.
+
+import random { Rng }
+import ./budget { Budget, OutOfSteps }
+import ./filling
+import ./rules { Alternative, Question }
+import ./shortages
+import ./study { Study }
+
+// A try at keeping certain alternatives gets one of this many shares of the limit, so that a hard
+// one can't use up the steps of all the others.
+const shares = 100
+
+type Mending { study: Study, question: Question, offer: Alternative, rng: Rng, budget: Budget }
+  claim rules.is_fair(@study, @question) and rules.is_complete(@study.features, @offer)
+  claim @budget.steps_left >= 0
+
+// Returns the question with the offer at its end, or none if no question of that size can have it.
+pub fn mend(
+  study: Study,
+  question: Question,
+  offer: Alternative,
+  search_limit: Int,
+  seed: Int,
+) -> Question? fails OutOfSteps {
+  proved require rules.is_fair(study, question) and rules.is_complete(study.features, offer)
+  proved require search_limit >= 0
+  claim if succeeds and result is some(mended) {
+    rules.is_fair(study, mended) and is_extended(mended, question, offer)
+  }
+
+  claim if succeeds and result is none { not filling.can_fill(study, [offer], question.size + 1) }
+
+  if shortages.has_too_few_alternatives(study, question.size + 1) { return none }
+
+  var mending = Mending {
+    study,
+    question,
+    offer,
+    rng: random.new(seed),
+    budget: Budget.new(search_limit),
+  }
+
+  keepable = question.filter(alternative => rules.can_share(study, alternative, offer))
+  best =
+    mending.try_keeping(keepable, search_limit / shares) else try mending.fill([], search_limit)
+  arranged(proof_only(study), best, question, offer)
+}
+
+// Returns none if that can't be done, or not in this many steps.
+fn Mending.try_keeping(edit self, wanted: [Alternative], steps: Int) -> Question? {
+  proved require steps >= 0 and not wanted.has(@offer)
+
+  @fill(wanted, steps) catch _ { none }
+}
+
+// Looks for a fair question with the offer and the wanted alternatives, in any order.
+fn Mending.fill(edit self, wanted: [Alternative], steps: Int) -> Question? fails OutOfSteps {
+  proved require steps >= 0 and not wanted.has(@offer)
+
+  kept = @question.filter(alternative => wanted.has(alternative)) + [@offer]
+  replaced = @question.filter(alternative => not wanted.has(alternative))
+
+  // Alternatives like the replaced ones do the least harm to the design's balance. But where space
+  // is tight, those like the offer leave the most room for each other.
+  @take_turn(kept, replaced, steps / 10) catch _ {
+    @take_turn(kept, List.filled(replaced.size, @offer), steps)
+  }
+}
+
+fn Mending.take_turn(edit self, kept: Question, models: [Alternative], steps: Int) -> Question?
+    fails OutOfSteps {
+  proved require rules.are_complete(@study.features, kept) and rules.has_no_repeat(kept)
+  proved require rules.are_complete(@study.features, models) and steps >= 0
+
+  allowance = min(steps, @budget.steps_left)
+  var turn = Budget.new(allowance)
+  found = filling.fill(@study, kept, models, edit @rng, edit turn) catch e {
+    @budget.spend(allowance)
+    fail e
+  }
+
+  @budget.spend(allowance - turn.steps_left)
+  found
+}
+
+// Puts the alternatives that were kept back in their places, and the new ones in the gaps.
+fn arranged(
+  study: ProofOnly<Study>,
+  filled: Question,
+  question: Question,
+  offer: Alternative,
+) -> Question {
+  proved require rules.has_no_repeat(question)
+  proved require filling.is_filling(study, [offer], question.size + 1, filled)
+  claim rules.is_fair(study, result) and is_extended(result, question, offer)
+
+  var rest = copy filled, placed = List<Alternative>()
+  _ = rest.remove(rest.find(offer) else never)
+  for alternative in question {
+    at = rest.find(alternative) else rest.find_where(each => not question.has(each)) else never
+    placed.push(rest.remove(at))
+  }
+
+  placed + [offer]
+}
+
+// For claims.
+
+// It has one more alternative and ends with the offer. Any other that it kept is still in its
+// place.
+pub spec fn is_extended(question: [Alternative], original: [Alternative], offer: [Int]) -> Bool {
+  question.size == original.size + 1
+    and question[original.size] == offer
+    and every at, alternative in original {
+      question[at] == alternative or not question[..original.size].has(alternative)
+    }
+}
