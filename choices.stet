@@ -61,6 +61,7 @@ pub type PrecisionError = precision.PrecisionError
 
 pub type BadOffer = offers.BadOffer
 pub type OfferFault = offers.OfferFault
+pub type OfferError = offering.OfferError
 
 // Draws the questionnaires that the plan asks for.
 pub fn draw(study: Study, plan: Plan) -> Design fails DrawError {
@@ -202,7 +203,10 @@ pub fn sharpen(design: Design, seed: Int, guesses: [Guess] = [], effort: Int = 2
   sharpening.sharpen(design, seed, guesses, effort)
 }
 
-// Ends every question with today's offer, which is a (feature, level) for each feature.
-pub fn add_offer(design: Design, offer: [(Text, Text)]) -> Design fails BadOffer | UnfairQuestion {
-  offering.add_offer(design, offer)
+// Ends every question with today's offer, which is a (feature, level) for each feature. Where that
+// would break a rule, made-up alternatives are replaced. `search_limit` is how many steps that may
+// take for each question.
+pub fn add_offer(design: Design, offer: [(Text, Text)], search_limit: Int = 20_000_000) -> Design
+    fails BadOffer | OfferError {
+  offering.add_offer(design, offer, search_limit)
 }

@@ -1,11 +1,69 @@
 // Puts today's offer at the end of every question in a design.
 
-import ./design { Design, UnfairQuestion }
+import ./design { Design, Version }
+import ./filling
+import ./mending
 import ./offers { BadOffer }
+import ./rules { Alternative, Question }
+import ./study { Study }
 
-pub fn add_offer(original: Design, names: [(Text, Text)]) -> Design
-    fails BadOffer | UnfairQuestion {
+// Why a design can't be given an offer that's properly named. Positions start at 0.
+pub type OfferError =
+  | negative_search_limit
+  | forbidden
+  // No question that's one alternative larger than this one could have the offer, and be fair.
+  | no_room(version: Int, question: Int)
+  // Unlike the two above, this leaves open whether it can be done.
+  | gave_up(version: Int, question: Int, search_limit: Int)
+
+OfferError is Shown {
+  fn text(self) -> Text {
+    match self {
+      :negative_search_limit => "'search_limit' has to be at least 0"
+      :forbidden => "the offer has a forbidden combination"
+      :no_room(version, question) => "question {question} of version {version} has no room for the offer: whichever alternatives "
+        + "it had, one would be repeated, forbidden or plainly better than others"
+      :gave_up(version, question, limit) =>
+        "found no fair way to put the offer in question {question} of version {version} in {limit} "
+          + "steps: show fewer alternatives, forbid less, or raise 'search_limit'"
+    }
+  }
+}
+
+pub fn add_offer(original: Design, names: [(Text, Text)], search_limit: Int) -> Design
+    fails BadOffer | OfferError {
+  if search_limit < 0 { fail OfferError.negative_search_limit }
+
   offer = offers.levels_of(original.study.features, names)
-  versions = original.versions.map(version => version.map(question => question + [offer]))
-  Design.review(original.study, versions)
+  var versions = List<Version>()
+  for at, version in original.versions {
+    versions.push(extend_version(original.study, version, at, offer, search_limit))
+  }
+
+  design.report(original.study, versions)
+}
+
+fn extend_version(
+  study: Study,
+  version: Version,
+  number: Size,
+  offer: Alternative,
+  search_limit: Int,
+) -> Version fails OfferError {
+  proved require rules.are_fair(study, version) and rules.is_complete(study.features, offer)
+  proved require search_limit >= 0
+
+  var extended = version.map(question => question + [offer])
+  for at, question in version {
+    if rules.find_fault(study, extended[at]) is none { continue }
+    if rules.is_forbidden(study, offer) { fail :forbidden }
+
+    mended = mending.mend(study, question, offer, search_limit, seed: number + at) catch _ {
+      fail :gave_up(number, at, search_limit)
+    }
+
+    extended[at] = mended else fail :no_room(number, at)
+  }
+
+  extended
 }

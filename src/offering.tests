@@ -1,7 +1,6 @@
-import ./design { Version }
 import ./precision
 import ./respondents
-import ./study { Feature, Study }
+import ./study { Feature }
 
 fn shirts(versions: [Version]) -> Design {
   study = Study.new([
@@ -21,14 +20,19 @@ fn apartments(versions: [Version], forbidden: [List<(Text, Text)>] = []) -> Desi
   Design.review(Study.new(features, forbidden), versions)
 }
 
+fn with_offer(original: Design, names: [(Text, Text)]) -> Design {
+  add_offer(original, names, 20_000_000)
+}
+
 const without_c: Version = [[[0, 0], [1, 1]], [[0, 1], [1, 0]]]
 const red_c: List<(Text, Text)> = [("brand", "C"), ("color", "red")]
+const middling: List<(Text, Text)> = [("rent", "$1,200"), ("size", "1 bedroom")]
 
 test "the offer ends each question, and is counted and measured like any alternative" {
   original = shirts([without_c])
   expect original.confounds is [:unmeasured(effect)] and effect.level == "C"
 
-  offered = add_offer(original, red_c)
+  offered = with_offer(original, red_c)
   expect offered.study == original.study
   expect offered.versions == [[[[0, 0], [1, 1], [2, 0]], [[0, 1], [1, 0], [2, 0]]]]
   expect offered.level_counts == [[2, 2, 2], [4, 2]]
@@ -37,7 +41,7 @@ test "the offer ends each question, and is counted and measured like any alterna
 }
 
 test "the errors and the respondents needed count the offer" {
-  offered = add_offer(shirts([without_c]), red_c)
+  offered = with_offer(shirts([without_c]), red_c)
   errors = precision.standard_errors(offered, 100, [])
   expect errors.map(error => error.value.map(value => value.to_fixed(4)) else "none")
     == ["0.1732", "0.1936", "0.1936", "0.1732"]
@@ -46,7 +50,7 @@ test "the errors and the respondents needed count the offer" {
 
 test "versions and questions of any size keep their order" {
   original = shirts([[[[0, 0], [1, 1], [2, 1]]], [], [[[1, 0], [0, 1]], [[2, 1], [0, 0]]]])
-  offered = add_offer(original, [("color", "red"), ("brand", "C")])
+  offered = with_offer(original, [("color", "red"), ("brand", "C")])
   expect offered.versions == [
     [[[0, 0], [1, 1], [2, 1], [2, 0]]],
     [],
@@ -56,38 +60,75 @@ test "versions and questions of any size keep their order" {
 }
 
 test "a design with no versions still has none" {
-  offered = add_offer(shirts([]), red_c)
+  offered = with_offer(shirts([]), red_c)
   expect offered.versions.is_empty() and offered.level_counts == [[0, 0, 0], [0, 0]]
   expect offered.pair_counts == shirts([]).pair_counts
 }
 
 test "a bad offer is refused, even if there's no question to put it in" {
   original = each(shirts([without_c]), shirts([]))
-  expect add_offer(original, [("brand", "D"), ("color", "red")]) fails BadOffer {
+  expect with_offer(original, [("brand", "D"), ("color", "red")]) fails BadOffer {
     feature: "brand",
     fault: :unknown_level("D"),
   }
 
-  expect add_offer(original, [("size", "big"), ("brand", "D")]) fails BadOffer {
+  expect with_offer(original, [("size", "big"), ("brand", "D")]) fails BadOffer {
     feature: "size",
     fault: :unknown_feature,
   }
 
-  expect add_offer(original, [("color", "red"), ("color", "red"), ("brand", "D")]) fails BadOffer {
+  expect with_offer(original, [("color", "red"), ("color", "red"), ("brand", "D")]) fails BadOffer {
     feature: "color",
     fault: :repeated_feature,
   }
 
-  expect add_offer(original, [("brand", "C")]) fails BadOffer {
+  expect with_offer(original, [("brand", "C")]) fails BadOffer {
     feature: "color",
     fault: :missing_feature,
   }
 
-  expect add_offer(original, []) fails BadOffer { feature: "brand", fault: :missing_feature }
+  expect with_offer(original, []) fails BadOffer { feature: "brand", fault: :missing_feature }
 }
 
 test "an offer that's a trade-off with each apartment changes none of them" {
-  offered = add_offer(apartments([[[[0, 0], [2, 2]]]]), [("rent", "$1,200"), ("size", "1 bedroom")])
+  offered = with_offer(apartments([[[[0, 0], [2, 2]]]]), middling)
   expect offered.versions == [[[[0, 0], [2, 2], [1, 1]]]]
   expect offered.level_counts == [[1, 1, 1], [1, 1, 1]]
+}
+
+test "only the questions that the offer would spoil are changed, and the counts follow" {
+  offered =
+    with_offer(apartments([[[[2, 2], [0, 0]]], [[[1, 1], [0, 0]], [[0, 1], [2, 2]]]]), middling)
+  expect offered.versions[0] == [[[2, 2], [0, 0], [1, 1]]]
+  expect offered.versions[1] == [[[2, 2], [0, 0], [1, 1]], [[0, 0], [2, 2], [1, 1]]]
+  expect offered.level_counts == [[3, 3, 3], [3, 3, 3]]
+}
+
+test "a forbidden offer is refused, unless nobody would be shown it" {
+  expect with_offer(apartments([[], [[[0, 0], [2, 2]]]], [middling]), middling) fails :forbidden
+  expect with_offer(apartments([[], []], [middling]), middling).versions == [[], []]
+}
+
+test "an offer that's best or worst on everything is refused" {
+  offer: List<(Text, Text)> =
+    each([("rent", "$900"), ("size", "2 bedrooms")], [("rent", "$1,500"), ("size", "studio")])
+  expect with_offer(apartments([[[[0, 0], [2, 2]]]]), offer) fails :no_room(0, 0)
+}
+
+test "the first question that has no room is named" {
+  full: Question = [[0, 0], [1, 1], [2, 2]]
+  expect with_offer(
+    apartments([[], [[[0, 0], [1, 1]], [[0, 0], [2, 2]], full, full]]),
+    middling,
+  ) fails :no_room(1, 2)
+  expect "{OfferError.no_room(1, 2)}"
+    == "question 2 of version 1 has no room for the offer: whichever alternatives it had, "
+      + "one would be repeated, forbidden or plainly better than others"
+}
+
+test "running out of steps isn't taken for a lack of room" {
+  original = apartments([[[[0, 0], [2, 2]], [[0, 0], [1, 1]]]])
+  expect add_offer(original, middling, 0) fails :gave_up(0, 1, 0)
+  expect add_offer(original, middling, each(100, Int.max_value())) succeeds
+  expect add_offer(original, middling, -1) fails :negative_search_limit
 }
