@@ -1,5 +1,5 @@
-// Makes room for today's offer in a question that would be unfair with it, by replacing some of its
-// made-up alternatives.
+// Makes room for today's offer in a question that would be unfair with it, by replacing as few of
+// its made-up alternatives as it can.
 
 import random { Rng }
 import ./budget { Budget, OutOfSteps }
@@ -15,6 +15,9 @@ const shares = 100
 type Mending { study: Study, question: Question, offer: Alternative, rng: Rng, budget: Budget }
   claim rules.is_fair(@study, @question) and rules.is_complete(@study.features, @offer)
   claim @budget.steps_left >= 0
+
+// The alternatives that a search has chosen to keep, of the first few that could be.
+type Choice { kept: List<Alternative>, decided: Size }
 
 // Returns the question with the offer at its end, or none if no question of that size can have it.
 pub fn mend(
@@ -42,10 +45,49 @@ pub fn mend(
     budget: Budget.new(search_limit),
   }
 
+  share = search_limit / shares
   keepable = question.filter(alternative => rules.can_share(study, alternative, offer))
-  best =
-    mending.try_keeping(keepable, search_limit / shares) else try mending.fill([], search_limit)
+  best = mending.try_keeping(keepable, share)
+    else mending.keep_more(try mending.fill([], search_limit), keepable, share)
   arranged(proof_only(study), best, question, offer)
+}
+
+// Each keepable alternative can share a question with the offer, but together they may leave no
+// room for the new ones. This looks for the most that do, until it's out of steps.
+fn Mending.keep_more(
+  edit self,
+  take start: Question,
+  keepable: [Alternative],
+  share: Int,
+) -> Question {
+  proved require share >= 0 and not keepable.has(@offer)
+
+  var best = start, choices: List<Choice> = [Choice { kept: [], decided: 0 }]
+  while choices.pop() is some(choice) {
+    decreases @budget.steps_left
+
+    @budget.spend(1) catch _ { break }
+    @budget.spend_on_comparing(keepable.size, best.size) catch _ { break }
+    record = count_among(keepable, best)
+    undecided = keepable.size - choice.decided
+    if undecided == 0 or choice.kept.size + undecided <= record { continue }
+
+    // Keeping the next one is tried first. If that leaves no room, so would keeping still more.
+    choices.push(Choice { kept: choice.kept, decided: choice.decided + 1 })
+    kept = choice.kept + [keepable[choice.decided]]
+    if count_among(kept, best) < kept.size {
+      found = @try_keeping(kept, share) else continue
+      if count_among(keepable, found) > record { best = found }
+    }
+
+    choices.push(Choice { kept, decided: choice.decided + 1 })
+  }
+
+  best
+}
+
+fn count_among(alternatives: [Alternative], question: Question) -> Size {
+  alternatives.count(alternative => question.has(alternative))
 }
 
 // Returns none if that can't be done, or not in this many steps.

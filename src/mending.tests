@@ -42,6 +42,53 @@ test "a question is mended exactly when one of its size can have the offer" (see
   }
 }
 
+test "an alternative that leaves no room for a new one is replaced, and the others stay" {
+  // [0, 3] is a trade-off with the offer, but the only fair question of five is the diagonal.
+  expect mended(ordered([5, 5]), [[3, 1], [0, 3], [2, 2], [4, 0]], [2, 2]) is some(question)
+    and (question[0], question[3]) == ([3, 1], [4, 0])
+    and question[1..3].sorted() == [[0, 4], [1, 3]]
+}
+
+// Tries every subset of the question, with every way to fill it.
+fn most_keepable(study: Study, question: Question, offer: Alternative) -> Int? {
+  others = every_alternative(study).filter(each => {
+    not rules.is_forbidden(study, each) and rules.can_share(study, each, offer)
+  })
+
+  var subsets: List<Question> = [[]]
+  for alternative in question {
+    subsets = subsets + subsets.map(kept => kept + [alternative])
+  }
+
+  largest = subsets
+    .sorted_by(kept => -kept.size)
+    .first_where(kept => has_filling(study, kept + [offer], question.size + 1, others))
+  largest.map(kept => kept.size)
+}
+
+fn check_keeps_most(study: Study, question: Question, offer: Alternative) {
+  kept = mended(study, question, offer).map(longer => {
+    List.filled_by(question.size, at => longer[at] == question[at]).count(is_kept => is_kept)
+  })
+
+  expect kept == most_keepable(study, question, offer)
+}
+
+test "as many alternatives as possible keep their places" (seed: Int) {
+  var rng = random.new(seed)
+  design = ragged(edit rng)
+  question = design.versions.flat_map(version => version).first() else return
+  check_keeps_most(design.study, question, rng.sample(every_alternative(design.study), 1)[0])
+}
+
+// This is where the first fair question that's found often isn't the best.
+test "as many as possible are kept where there's little room" (seed: Int) {
+  var rng = random.new(seed)
+  study = ordered([3, 3, 3])
+  question = sampling.random_question(study, 4, edit rng) else return
+  check_keeps_most(study, question, each([0, 1, 1], [2, 0, 2], [0, 2, 0]))
+}
+
 // With two ordered features, the trade-offs with an offer lie in two rectangles, and each has room
 // for as many alternatives as its shorter side.
 test "a question of up to 14 alternatives is mended wherever there's room" (seed: Int) {
