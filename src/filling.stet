@@ -11,11 +11,13 @@ import ./study { Study }
 type Attempt { chosen: Question, untried: Pool }
 
 // Follows the kept alternatives with a new one for each model, and tries those that are like their
-// models first. Returns none if no such question is fair.
+// models first. Returns none if no such question is fair. `asked` has the questions to pass over if
+// another can be found, with their alternatives sorted.
 pub fn fill(
   study: Study,
   kept: Question,
   models: [Alternative],
+  asked: Set<Question>,
   edit rng: Rng,
   edit budget: Budget,
 ) -> Question? fails OutOfSteps {
@@ -36,6 +38,26 @@ pub fn fill(
   }
 
   var attempts: List<Attempt> = [Attempt { chosen: kept, untried: Pool.new(study.features) }]
+  var question = try find_next(study, kept, models, edit attempts, edit rng, edit budget)
+  while asked.has(question.sorted()) {
+    decreases budget.steps_left
+
+    other = find_next(study, kept, models, edit attempts, edit rng, edit budget) catch _ { none }
+    question = other else break
+  }
+
+  question
+}
+
+// Works through the attempts until one leads to a fair question.
+fn find_next(
+  study: Study,
+  kept: Question,
+  models: [Alternative],
+  edit attempts: List<Attempt>,
+  edit rng: Rng,
+  edit budget: Budget,
+) -> Question? fails OutOfSteps {
   while attempts.pop() is some(attempt) {
     decreases budget.steps_left
 

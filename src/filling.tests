@@ -1,9 +1,17 @@
 import random
-import ./samples { every_alternative, has_filling, one_allowed_brand, possible_study, tiny_inputs }
+import ./samples {
+  every_alternative, has_filling, one_allowed_brand, possible_study, tiny_inputs, unordered,
+}
 
-fn filled(study: Study, kept: Question, models: [Alternative], steps: Int) -> Question? {
+fn filled(
+  study: Study,
+  kept: Question,
+  models: [Alternative],
+  steps: Int,
+  asked: [Question] = [],
+) -> Question? {
   var rng = random.new(1), budget = Budget.new(steps)
-  fill(study, kept, models, edit rng, edit budget)
+  fill(study, kept, models, Set.of(asked), edit rng, edit budget)
 }
 
 test "a question is filled exactly when it can be" (seed: Int) {
@@ -33,4 +41,11 @@ test "a possible question of up to eight features is filled from one alternative
 test "an alternative that's plainly best in any company is noticed at once" {
   expect filled(one_allowed_brand(100), [[0, 0]], List.filled(30, [0, 50]), 4) is none
   expect filled(one_allowed_brand(100), [[0, 0]], List.filled(30, [0, 50]), 3) fails OutOfSteps {}
+}
+
+test "a question that's been asked is only returned if no other is found" {
+  four = unordered([4])
+  expect filled(four, [[0]], [[1]], 100, [[[0], [1]], [[0], [2]]]) == [[0], [3]]
+  expect filled(four, [[0]], [[1]], 100, [[[0], [1]], [[0], [2]], [[0], [3]]]) is not none
+  expect filled(four, [[0]], [[1]], 5, [[[0], [1]]]) == [[0], [1]]
 }

@@ -12,7 +12,14 @@ import ./study { Study }
 // one can't use up the steps of all the others.
 const shares = 100
 
-type Mending { study: Study, question: Question, offer: Alternative, rng: Rng, budget: Budget }
+type Mending {
+  study: Study,
+  question: Question,
+  offer: Alternative,
+  asked: read Set<Question>,
+  rng: Rng,
+  budget: Budget,
+}
   claim rules.is_fair(@study, @question) and rules.is_complete(@study.features, @offer)
   claim @budget.steps_left >= 0
 
@@ -20,10 +27,12 @@ type Mending { study: Study, question: Question, offer: Alternative, rng: Rng, b
 type Choice { kept: List<Alternative>, decided: Size }
 
 // Returns the question with the offer at its end, or none if no question of that size can have it.
+// It avoids those that are `asked` already, whose alternatives are sorted.
 pub fn mend(
   study: Study,
   question: Question,
   offer: Alternative,
+  asked: Set<Question>,
   search_limit: Int,
   seed: Int,
 ) -> Question? fails OutOfSteps {
@@ -41,6 +50,7 @@ pub fn mend(
     study,
     question,
     offer,
+    asked,
     rng: random.new(seed),
     budget: Budget.new(search_limit),
   }
@@ -118,7 +128,7 @@ fn Mending.take_turn(edit self, kept: Question, models: [Alternative], steps: In
 
   allowance = min(steps, @budget.steps_left)
   var turn = Budget.new(allowance)
-  found = filling.fill(@study, kept, models, edit @rng, edit turn) catch e {
+  found = filling.fill(@study, kept, models, @asked, edit @rng, edit turn) catch e {
     @budget.spend(allowance)
     fail e
   }

@@ -4,7 +4,7 @@ import ./cases { ragged }
 import ./sampling
 
 fn mended(study: Study, question: Question, offer: Alternative) -> Question? {
-  mend(study, question, offer, 20_000_000, 1)
+  mend(study, question, offer, Set(), 20_000_000, 1)
 }
 
 test "an alternative that's the same as the offer is replaced in its place" {
@@ -24,7 +24,7 @@ test "an offer that would be plainly best gets a rival" {
 
 test "more alternatives than exist are refused without a search" {
   study = unordered([3, 3, 3])
-  expect mend(study, every_alternative(study), [1, 1, 1], 0, 1) is none
+  expect mend(study, every_alternative(study), [1, 1, 1], Set(), 0, 1) is none
 }
 
 test "a question is mended exactly when one of its size can have the offer" (seed: Int) {

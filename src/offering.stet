@@ -54,15 +54,17 @@ fn extend_version(
   proved require search_limit >= 0
 
   var extended = version.map(question => question + [offer])
+  var asked = Set.of(extended.map(question => question.sorted()))
   for at, question in version {
     if rules.find_fault(study, extended[at]) is none { continue }
     if rules.is_forbidden(study, offer) { fail :forbidden }
 
-    mended = mending.mend(study, question, offer, search_limit, seed: number + at) catch _ {
+    mended = mending.mend(study, question, offer, asked, search_limit, seed: number + at) catch _ {
       fail :gave_up(number, at, search_limit)
     }
 
     extended[at] = mended else fail :no_room(number, at)
+    asked.add(extended[at].sorted())
   }
 
   extended

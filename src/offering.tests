@@ -1,3 +1,4 @@
+import ./cases { brands }
 import ./precision
 import ./respondents
 import ./study { Feature }
@@ -102,6 +103,13 @@ test "only the questions that the offer would spoil are changed, and the counts 
   expect offered.versions[0] == [[[2, 2], [0, 0], [1, 1]]]
   expect offered.versions[1] == [[[2, 2], [0, 0], [1, 1]], [[0, 0], [2, 2], [1, 1]]]
   expect offered.level_counts == [[3, 3, 3], [3, 3, 3]]
+}
+
+test "a replacement doesn't repeat an earlier or a later question, if it has a choice" {
+  original = brands(5, [[[[0], [1]], [[1], [0]], [[2], [1]]]])
+  version = with_offer(original, [("brand", "A")]).versions[0]
+  expect version.map(question => question.sorted()).sorted()
+    == [[[0], [1], [2]], [[0], [1], [3]], [[0], [1], [4]]]
 }
 
 test "a forbidden offer is refused, unless nobody would be shown it" {
