@@ -224,3 +224,31 @@ test "guesses are optional, and sharpening has an effort of 200 unless it's give
   expect respondents_needed(drawn, 0.1) == respondents_needed(drawn, 0.1, zeros)
   expect sharpen(drawn, seed: 1) == sharpen(drawn, 1, guesses: zeros, effort: 200)
 }
+
+test "any design that's given an offer ends each question with it, and keeps the rules" (
+  seed: Int,
+) {
+  var rng = random.new(seed)
+  possible = possible_study(edit rng)
+  features = possible.features
+  plan = random_plan(possible, edit rng)
+  drawn = draw(possible.study(), Plan { ..plan, alternatives: max(2, plan.alternatives - 1) })
+
+  // The fair question that the study was built around has room for any of its own alternatives.
+  levels = possible.question[0]
+  var offer = offer_of(features, levels)
+  rng.shuffle(edit offer)
+  offered = add_offer(drawn, offer) catch e {
+    expect plan.alternatives == 2 and e is OfferError(:no_room(0, 0))
+    return
+  }
+
+  check_design(offered, features, possible.forbidden, Plan {
+    ..plan,
+    alternatives: max(3, plan.alternatives),
+  })
+
+  expect offered.versions.all(version => version.all(question => question.last() == levels))
+  expect offered == Design.review(drawn.study, offered.versions)
+  expect offered == add_offer(drawn, offer.reversed())
+}
