@@ -208,5 +208,38 @@ pub fn sharpen(design: Design, seed: Int, guesses: [Guess] = [], effort: Int = 2
 // take for each question.
 pub fn add_offer(design: Design, offer: [(Text, Text)], search_limit: Int = 20_000_000) -> Design
     fails BadOffer | OfferError {
+  claim terminates
+  claim never panics
+
+  claim (fails :negative_search_limit) == (search_limit < 0)
+  claim if search_limit >= 0 {
+    (fails BadOffer { .. }) == not offers.is_valid_offer(design.study.features, offer)
+  }
+
+  // Every question ends with the offer that was named.
+  claim if succeeds {
+    result.study == design.study and every version in result.versions {
+      every question in version {
+        question.last() is some(last) and offers.is_named(design.study.features, last, offer)
+      }
+    }
+  }
+
+  // Each version and question is still there, and each question has one more alternative. Those
+  // that it kept are in their places, and it only loses any if it would otherwise be unfair.
+  claim if succeeds and offers.levels_of(design.study.features, offer) returns levels {
+    result.versions.size == design.versions.size and every at, version in design.versions {
+      offering.is_extension(design.study, result.versions[at], version, levels)
+    }
+  }
+
+  // A design is only refused if the offer would make a question unfair, and for the right reason.
+  claim if fails OfferError(error)
+      and offers.levels_of(design.study.features, offer) returns levels {
+    search_limit < 0 or any at, version in design.versions {
+      offering.is_true_of(error, design.study, version, at, levels)
+    }
+  }
+
   offering.add_offer(design, offer, search_limit)
 }

@@ -31,3 +31,8 @@ pub fn Budget.spend_on_comparing(edit self, count: Size, other_count: Size) fail
   comparisons = count.checked_mul(other_count) else fail OutOfSteps {}
   @spend(comparisons / comparisons_per_step)
 }
+
+// Whether this could be what's left of the earlier budget.
+pub spec fn Budget.is_within(self, earlier: Budget) -> Bool {
+  min(0, earlier.steps_left) <= @steps_left <= earlier.steps_left
+}

@@ -1,6 +1,8 @@
 // Settles whether some alternatives can be made up into a fair question, by trying each set of
 // others that could join them.
 
+part proofs/filling
+
 import random { Rng }
 import ./budget { Budget, OutOfSteps }
 import ./pool { Pool, Vacancy }
@@ -23,7 +25,7 @@ pub fn fill(
 ) -> Question? fails OutOfSteps {
   proved require rules.are_complete(study.features, kept) and rules.has_no_repeat(kept)
   proved require rules.are_complete(study.features, models)
-  claim budget.steps_left <= old budget.steps_left
+  claim budget.is_within(old budget)
   claim if succeeds and result is some(question) {
     is_filling(study, kept, kept.size + models.size, question)
   }
@@ -32,6 +34,7 @@ pub fn fill(
 
   // The search only looks for a rival in the last place, so it would be slow to find there's none.
   if models.size > 1 {
+    proof fillings_have_rivals(study, kept, kept.size + models.size)
     var fresh = Pool.new(study.features)
     vacancy = Vacancy { chosen: kept, needs_rival: true, model: models[0] }
     if fresh.take_next(study, vacancy, edit rng, edit budget) is none { return none }
@@ -41,6 +44,8 @@ pub fn fill(
   var question = try find_next(study, kept, models, edit attempts, edit rng, edit budget)
   while asked.has(question.sorted()) {
     decreases budget.steps_left
+    invariant is_filling(study, kept, kept.size + models.size, question)
+    invariant are_attempts_at(study, kept, kept.size + models.size, attempts)
 
     other = find_next(study, kept, models, edit attempts, edit rng, edit budget) catch _ { none }
     question = other else break
@@ -58,8 +63,29 @@ fn find_next(
   edit rng: Rng,
   edit budget: Budget,
 ) -> Question? fails OutOfSteps {
+  spec size = kept.size + models.size
+
+  proved require are_attempts_at(study, kept, kept.size + models.size, attempts)
+  proved require rules.are_complete(study.features, models)
+  claim budget.is_within(old budget)
+  claim if succeeds and result is some(question) {
+    is_filling(study, kept, size, question)
+      and are_attempts_at(study, kept, size, attempts)
+      and 0 <= budget.steps_left < old budget.steps_left
+  }
+
+  claim if succeeds and result is none {
+    every question: Question { not is_ahead(study, size, old attempts, question) }
+  }
+
   while attempts.pop() is some(attempt) {
     decreases budget.steps_left
+    invariant are_attempts_at(study, kept, size, attempts) and budget.is_within(old budget)
+
+    // Every fair question is still ahead, so if the attempts run out, there are none.
+    invariant every question: Question {
+      if is_ahead(study, size, old attempts, question) { is_ahead(study, size, attempts, question) }
+    }
 
     budget.spend(1)
     chosen = attempt.chosen
@@ -67,9 +93,11 @@ fn find_next(
     if at == models.size {
       if rules.find_fault(study, chosen) is none { return chosen }
       budget.spend_on_comparing(chosen.size, chosen.size)
+      proof unfair_attempts_lead_nowhere(study, attempt)
       continue
     }
 
+    proof the_rest_are_untried(study, size, attempt)
     var untried = attempt.untried
     vacancy = Vacancy { chosen, needs_rival: at == models.size - 1, model: models[at] }
     next = untried.take_next(study, vacancy, edit rng, edit budget) else continue

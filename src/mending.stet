@@ -38,6 +38,8 @@ pub fn mend(
 ) -> Question? fails OutOfSteps {
   proved require rules.is_fair(study, question) and rules.is_complete(study.features, offer)
   proved require search_limit >= 0
+  claim terminates
+  claim never panics
   claim if succeeds and result is some(mended) {
     rules.is_fair(study, mended) and is_extended(mended, question, offer)
   }
@@ -56,25 +58,39 @@ pub fn mend(
   }
 
   share = search_limit / shares
-  keepable = question.filter(alternative => rules.can_share(study, alternative, offer))
-  best = mending.try_keeping(keepable, share)
-    else mending.keep_more(try mending.fill([], search_limit), keepable, share)
-  arranged(proof_only(study), best, question, offer)
+  keepable = mending.keepable()
+  if mending.try_keeping(keepable, share) is some(found) {
+    return arranged(proof_only(study), found, question, offer)
+  }
+
+  // Starting from nothing settles whether it can be done at all.
+  start = try mending.fill([], search_limit)
+  arranged(proof_only(study), mending.keep_more(start, keepable, share), question, offer)
 }
 
-// Each keepable alternative can share a question with the offer, but together they may leave no
-// room for the new ones. This looks for the most that do, until it's out of steps.
+// The made-up alternatives that could each share a question with the offer.
+fn Mending.keepable(self) -> List<Alternative> {
+  claim not result.has(@offer)
+
+  @question.filter(alternative => rules.can_share(@study, alternative, @offer))
+}
+
+// Together, the keepable alternatives may leave no room for the new ones. This looks for the most
+// of them that do leave room, until it's out of steps.
 fn Mending.keep_more(
   edit self,
   take start: Question,
   keepable: [Alternative],
   share: Int,
 ) -> Question {
-  proved require share >= 0 and not keepable.has(@offer)
+  proved require share >= 0 and not keepable.has(@offer) and @is_solved_by(start)
+  claim @is_solved_by(result)
 
   var best = start, choices: List<Choice> = [Choice { kept: [], decided: 0 }]
   while choices.pop() is some(choice) {
     decreases @budget.steps_left
+    invariant @is_solved_by(best)
+    invariant every each in choices { each.decided <= keepable.size and not each.kept.has(@offer) }
 
     @budget.spend(1) catch _ { break }
     @budget.spend_on_comparing(keepable.size, best.size) catch _ { break }
@@ -103,6 +119,8 @@ fn count_among(alternatives: [Alternative], question: Question) -> Size {
 // Returns none if that can't be done, or not in this many steps.
 fn Mending.try_keeping(edit self, wanted: [Alternative], steps: Int) -> Question? {
   proved require steps >= 0 and not wanted.has(@offer)
+  claim @budget.steps_left <= old @budget.steps_left
+  claim if result is some(found) { @is_solved_by(found) }
 
   @fill(wanted, steps) catch _ { none }
 }
@@ -110,9 +128,15 @@ fn Mending.try_keeping(edit self, wanted: [Alternative], steps: Int) -> Question
 // Looks for a fair question with the offer and the wanted alternatives, in any order.
 fn Mending.fill(edit self, wanted: [Alternative], steps: Int) -> Question? fails OutOfSteps {
   proved require steps >= 0 and not wanted.has(@offer)
+  claim @budget.steps_left <= old @budget.steps_left
+  claim if succeeds and result is some(found) { @is_solved_by(found) }
+  claim if succeeds and result is none and wanted.is_empty() {
+    not filling.can_fill(@study, [@offer], @question.size + 1)
+  }
 
   kept = @question.filter(alternative => wanted.has(alternative)) + [@offer]
   replaced = @question.filter(alternative => not wanted.has(alternative))
+  prove kept.size + replaced.size == @question.size + 1
 
   // Alternatives like the replaced ones do the least harm to the design's balance. But where space
   // is tight, those like the offer leave the most room for each other.
@@ -125,6 +149,14 @@ fn Mending.take_turn(edit self, kept: Question, models: [Alternative], steps: In
     fails OutOfSteps {
   proved require rules.are_complete(@study.features, kept) and rules.has_no_repeat(kept)
   proved require rules.are_complete(@study.features, models) and steps >= 0
+  claim @budget.steps_left <= old @budget.steps_left
+  claim if succeeds and result is some(found) {
+    filling.is_filling(@study, kept, kept.size + models.size, found)
+  }
+
+  claim if succeeds and result is none {
+    not filling.can_fill(@study, kept, kept.size + models.size)
+  }
 
   allowance = min(steps, @budget.steps_left)
   var turn = Budget.new(allowance)
@@ -150,15 +182,37 @@ fn arranged(
 
   var rest = copy filled, placed = List<Alternative>()
   _ = rest.remove(rest.find(offer) else never)
-  for alternative in question {
-    at = rest.find(alternative) else rest.find_where(each => not question.has(each)) else never
-    placed.push(rest.remove(at))
+  for at, alternative in question {
+    invariant placed.size == at and rest.size == question.size - at
+    invariant rules.has_no_repeat(placed) and rules.has_no_repeat(rest)
+    invariant every each in placed { filled.has(each) and each != offer and not rest.has(each) }
+    invariant every each in rest {
+      filled.has(each) and each != offer and not question[..at].has(each)
+    }
+
+    invariant every place, each in placed { each == question[place] or not question.has(each) }
+
+    // There's always a new one for a gap, since the rest can't all have a later place.
+    prove rest.has(alternative) or any each in rest { not question.has(each) } by {
+      if every each in rest { question[at + 1..].has(each) } {
+        pigeonhole(rest, each => each, question[at + 1..])
+      }
+    }
+
+    next = rest.find(alternative) else rest.find_where(each => not question.has(each)) else never
+    placed.push(rest.remove(next))
   }
 
+  proof rules.order_keeps_fairness(study, filled, placed + [offer])
   placed + [offer]
 }
 
 // For claims.
+
+// Whether it's fair, and has the offer and as many others as the question that's being mended.
+spec fn Mending.is_solved_by(self, found: [Alternative]) -> Bool {
+  filling.is_filling(@study, [@offer], @question.size + 1, found)
+}
 
 // It has one more alternative and ends with the offer. Any other that it kept is still in its
 // place.

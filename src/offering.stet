@@ -32,11 +32,35 @@ OfferError is Shown {
 
 pub fn add_offer(original: Design, names: [(Text, Text)], search_limit: Int) -> Design
     fails BadOffer | OfferError {
+  claim (fails :negative_search_limit) == (search_limit < 0)
+  claim if search_limit >= 0 {
+    (fails BadOffer { .. }) == not offers.is_valid_offer(original.study.features, names)
+  }
+
+  claim if succeeds { result.study == original.study }
+  claim if succeeds and offers.levels_of(original.study.features, names) returns levels {
+    result.versions.size == original.versions.size and every at, version in original.versions {
+      is_extension(original.study, result.versions[at], version, levels)
+    }
+  }
+
+  claim if fails OfferError(error)
+      and offers.levels_of(original.study.features, names) returns levels {
+    search_limit < 0 or any at, version in original.versions {
+      is_true_of(error, original.study, version, at, levels)
+    }
+  }
+
   if search_limit < 0 { fail OfferError.negative_search_limit }
 
   offer = offers.levels_of(original.study.features, names)
   var versions = List<Version>()
   for at, version in original.versions {
+    invariant design.are_all_fair(original.study, versions) and versions.size == at
+    invariant every done in 0..at {
+      is_extension(original.study, versions[done], original.versions[done], offer)
+    }
+
     versions.push(extend_version(original.study, version, at, offer, search_limit))
   }
 
@@ -52,6 +76,11 @@ fn extend_version(
 ) -> Version fails OfferError {
   proved require rules.are_fair(study, version) and rules.is_complete(study.features, offer)
   proved require search_limit >= 0
+  claim if succeeds {
+    rules.are_fair(study, result) and is_extension(study, result, version, offer)
+  }
+
+  claim if fails OfferError(error) { is_true_of(error, study, version, number, offer) }
 
   var extended = version.map(question => question + [offer])
   var asked = Set.of(extended.map(question => question.sorted()))
@@ -68,4 +97,41 @@ fn extend_version(
   }
 
   extended
+}
+
+// For claims.
+
+// Each question has gained the offer, and is otherwise as it was if that's fair.
+pub spec fn is_extension(
+  study: Study,
+  version: [Question],
+  original: [Question],
+  offer: Alternative,
+) -> Bool {
+  version.size == original.size and every at, question in original {
+    mending.is_extended(version[at], question, offer)
+      and (version[at] == question + [offer] or not rules.is_fair(study, question + [offer]))
+  }
+}
+
+// Whether the error is right about this version, whose position is `number`.
+pub spec fn is_true_of(
+  error: OfferError,
+  study: Study,
+  version: [Question],
+  number: Int,
+  offer: Alternative,
+) -> Bool {
+  match error {
+    :negative_search_limit => false
+    :forbidden => version.size > 0 and not rules.is_allowed(study, offer)
+    :no_room(named, at) => named == number
+      and 0 <= at < version.size
+      and rules.is_allowed(study, offer)
+      and not filling.can_fill(study, [offer], version[at].size + 1)
+    :gave_up(named, at, _) => named == number
+      and 0 <= at < version.size
+      and rules.is_allowed(study, offer)
+      and not rules.is_fair(study, version[at] + [offer])
+  }
 }

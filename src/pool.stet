@@ -44,7 +44,7 @@ pub fn Pool.take_next(
   proved require @features == study.features and vacancy.model.size == study.features.size
   proved require rules.are_complete(study.features, vacancy.chosen)
   claim @features == study.features
-  claim budget.steps_left <= old budget.steps_left
+  claim budget.is_within(old budget)
   claim if succeeds and result is some(next) {
     rules.is_offer(study, next) and not vacancy.chosen.has(next)
   }
@@ -60,6 +60,11 @@ pub fn Pool.take_next(
 
   while @regions.pop() is some(region) {
     decreases budget.steps_left
+    invariant every other: Alternative {
+      if (old self).has(other) and suits(study, vacancy.chosen, vacancy.needs_rival, other) {
+        @has(other)
+      }
+    }
 
     budget.spend(study.features.size)
     budget.spend_on_comparing(1, vacancy.chosen.size)
