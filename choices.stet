@@ -6,7 +6,7 @@
 //
 // For any design, `standard_errors` says how precisely it measures the levels, and
 // `respondents_needed` says how many people it takes. `sharpen` changes its questions so that it
-// takes fewer.
+// takes fewer. After that, `add_offer` can end each question with what people have today.
 
 pub module
 
