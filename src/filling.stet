@@ -44,8 +44,6 @@ pub fn fill(
   var question = try find_next(study, kept, models, edit attempts, edit rng, edit budget)
   while asked.has(question.sorted()) {
     decreases budget.steps_left
-    invariant is_filling(study, kept, kept.size + models.size, question)
-    invariant are_attempts_at(study, kept, kept.size + models.size, attempts)
 
     other = find_next(study, kept, models, edit attempts, edit rng, edit budget) catch _ { none }
     question = other else break

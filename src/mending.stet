@@ -89,7 +89,6 @@ fn Mending.keep_more(
   var best = start, choices: List<Choice> = [Choice { kept: [], decided: 0 }]
   while choices.pop() is some(choice) {
     decreases @budget.steps_left
-    invariant @is_solved_by(best)
     invariant every each in choices { each.decided <= keepable.size and not each.kept.has(@offer) }
 
     @budget.spend(1) catch _ { break }

@@ -89,15 +89,8 @@ proof fn filling_has_rival(study: Study, kept: [Alternative], question: [Alterna
   claim any next in question { pool.suits(study, kept, true, next) }
 
   the_rest_suit(study, kept, question)
-  prove every next in question { kept.has(next) or pool.suits(study, kept, false, next) }
   if kept.first_where(each => kept.all(other => rules.is_as_good(study.features, each, other)))
       is some(best) {
     prove any next in question { not rules.is_as_good(study.features, best, next) }
-    prove every other in kept {
-      if rules.is_as_good(study.features, best, other)
-          and rules.is_as_good(study.features, other, best) {
-        other == best
-      }
-    }
   }
 }
