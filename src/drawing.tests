@@ -1,3 +1,4 @@
+import ./respondents
 import ./samples { one_allowed_brand, ordered, study_of, unordered }
 import ./study { Order }
 
@@ -348,4 +349,42 @@ test "just enough questions measure every effect of four to eight features" {
   (versions, alternatives) = (rng.between(1, 3), rng.between(2, 4))
   questions = shapes.sum(((levels, _)) => levels - 1).ceil_div(versions * (alternatives - 1))
   expect draw(study, Plan { versions, questions, alternatives, seed, effort: 10 }).confounds == []
+}
+
+fn needs(study: Study, versions: Int, questions: Int, alternatives: Int, effort: Int = 200) -> Int {
+  design = draw(study, Plan { versions, questions, alternatives, seed: 1, effort })
+  expect design.confounds == []
+  respondents.needed(design, 0.1, [])
+}
+
+test "balance doesn't cost precision where some pairs are forbidden" {
+  study = study_of(
+    [(2, :unordered), (3, :best_first), (3, :worst_first), (2, :unordered)],
+    [[("a", "0"), ("b", "0")], [("a", "1"), ("b", "2")]],
+  )
+
+  expect needs(study, 10, 12, 2, effort: 0) == 280
+  expect needs(study, 10, 12, 2) <= 350
+}
+
+test "balance doesn't cost precision where every feature has an order" {
+  expect needs(ordered([2, 2, 5]), 20, 12, 3, effort: 0) == 318
+  expect needs(ordered([2, 2, 5]), 20, 12, 3) <= 400
+}
+
+test "the swaps still gain precision where that goes with balance" {
+  apartments =
+    study_of([(3, :best_first), (3, :worst_first), (3, :unordered)], [[("a", "0"), ("b", "2")]])
+  expect needs(apartments, 4, 8, 3, effort: 0) == 181
+  expect needs(apartments, 4, 8, 3) <= 105
+
+  five = study_of([
+    (4, :best_first),
+    (4, :worst_first),
+    (3, :best_first),
+    (3, :best_first),
+    (2, :worst_first),
+  ])
+  expect needs(five, 20, 12, 2, effort: 0) == 174
+  expect needs(five, 20, 12, 2) <= 120
 }

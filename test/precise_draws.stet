@@ -1,0 +1,57 @@
+// Draws long designs in which the best balance would all but confound two features.
+
+import choices { Design, Feature, Plan, Study }
+
+fn check_needs(design: Design, least: Int, most: Int) {
+  if not design.confounds.is_empty() { panic("{design.confounds[0]}") }
+
+  needed = choices.respondents_needed(design, 0.1)
+  if not least <= needed <= most { panic("{needed} respondents are needed, not {least} to {most}") }
+}
+
+fn check_balconies() {
+  study = Study.new(
+    [
+      Feature { name: "rent", levels: ["$900", "$1,200", "$1,500"], order: :best_first },
+      Feature { name: "size", levels: ["studio", "1 bedroom", "2 bedrooms"], order: :worst_first },
+      Feature { name: "area", levels: ["harbor", "hill", "center"] },
+      Feature { name: "balcony", levels: ["no", "yes"], order: :worst_first },
+    ],
+    [[("size", "studio"), ("balcony", "yes")], [("size", "1 bedroom"), ("balcony", "yes")]],
+  )
+
+  plan = Plan { versions: 100, questions: 12, alternatives: 3, seed: 1 }
+  check_needs(choices.draw(study, Plan { ..plan, effort: 0 }), 125, 125)
+  for seed in 1..=5 { check_needs(choices.draw(study, Plan { ..plan, seed }), 1, 150) }
+
+  short = choices.draw(study, Plan { ..plan, versions: 4 })
+  if short.versions != choices.draw(study, plan).versions[..4] { panic("the first four differ") }
+  check_needs(short, 1, 200)
+  check_needs(choices.draw(study, Plan { ..plan, versions: 4, effort: 0 }), 150, 150)
+
+  check_needs(choices.draw(study, Plan { ..plan, alternatives: 2 }), 1, 200)
+  check_needs(choices.draw(study, Plan { ..plan, alternatives: 2, effort: 0 }), 166, 166)
+}
+
+fn check_eight_features() {
+  level_counts = [5, 5, 4, 4, 3, 3, 2, 2]
+  features = List.filled_by(8, at => {
+    Feature { name: "{at}", levels: List.filled_by(level_counts[at], level => "{level}") }
+  })
+
+  plan = Plan { versions: 300, questions: 12, alternatives: 4, seed: 1 }
+  free = choices.draw(Study.new(features), plan)
+  check_needs(free, 1, 90)
+  for counts in free.level_counts {
+    if counts.min() != counts.max() { panic("uneven counts: {counts}") }
+  }
+
+  tied = Study.new(features, [[("7", "1"), ("4", "0")], [("7", "1"), ("4", "1")]])
+  check_needs(choices.draw(tied, Plan { ..plan, effort: 0 }), 117, 117)
+  check_needs(choices.draw(tied, plan), 1, 140)
+}
+
+fn main() {
+  check_balconies()
+  check_eight_features()
+}
