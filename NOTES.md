@@ -30,6 +30,10 @@
 12. Once I add today's offer, every question ends with exactly the offer that I named.
 13. Adding it gives me as many versions and questions as I gave, each question with one more
     alternative, or else I'm told why not. I'm never told that the offer can't be added when it can.
+14. The swaps never ruin a design. Take a plan of at least 10 versions of at least 8 questions, no
+    guesses, and one respondent for each version. If the questions that it gets with an `effort` of 0
+    measure every comparison, so does the drawn design, and its largest error is at most 1.25 times
+    theirs.
 
 ## Other rules
 - Where a feature with several levels has no order, only an alternative that's at least as good as

@@ -102,6 +102,26 @@ pub fn draw(study: Study, plan: Plan) -> Design fails DrawError {
   drawing.draw(study, plan)
 }
 
+// The swaps never cost a design of a useful size much precision. If the unimproved questions
+// measure every comparison, so does the design, and its largest error is at most 1.25 times theirs.
+pub proof fn swaps_keep_precision(study: Study, plan: Plan) {
+  require plan.versions >= 10 and plan.questions >= 8
+
+  claim if draw(study, plan) returns drawn
+      and draw(study, Plan { ..plan, effort: 0 }) returns unimproved
+      and drawn.versions != unimproved.versions
+      and standard_errors(unimproved, plan.versions) returns before
+      and (every error in before { error.value is not none }) {
+    standard_errors(drawn, plan.versions) never fails
+      and if standard_errors(drawn, plan.versions) returns after {
+        every error in after {
+          error.value is some(value)
+            and any other in before { other.value is some(was) and value <= 1.25 * was }
+        }
+      }
+  }
+}
+
 // Each comparison's standard error, when this many respondents are dealt the versions in turn.
 pub fn standard_errors(
   design: Design,

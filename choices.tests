@@ -1,7 +1,7 @@
 // Checks whole designs as a researcher would: by the names of the levels, and by counting.
 
 import random { Rng }
-import ./src/samples { Possible, possible_study, study_of, tree_study, tiny_inputs }
+import ./src/samples { Possible, lopsided_study, possible_study, study_of, tree_study, tiny_inputs }
 
 // An alternative as a respondent sees it: a (feature, level) for each feature.
 type Offer = List<(Text, Text)>
@@ -92,6 +92,44 @@ test "any design starts with the one that has a version fewer" (seed: Int) {
   plan = random_plan(possible, edit rng)
   longer = draw(possible.study(), Plan { ..plan, versions: plan.versions + 1 })
   expect longer.versions[..plan.versions] == draw(possible.study(), plan).versions
+}
+
+// The largest error with one respondent for each of the first versions, if all is measured.
+fn largest_error(drawn: Design, versions: Int) -> F64? {
+  errors = standard_errors(drawn, versions)
+  if errors.any(error => error.value is none) { return none }
+  errors.filter_map(error => error.value).max() else 0.0
+}
+
+// A design's first versions are a design too, so this checks each length from ten on.
+test "the swaps never leave ten or more versions much less precise than unimproved ones" (
+  seed: Int,
+) {
+  var rng = random.new(seed)
+  study = if rng.below(4) == 0 {
+    possible_study(edit rng).study()
+  } else {
+    lopsided_study(edit rng)
+  }
+
+  plan = Plan {
+    versions: rng.between(10, 16),
+    questions: rng.between(8, 10),
+    alternatives: rng.between(2, 3),
+    seed,
+    effort: rng.between(1, 10),
+  }
+
+  unimproved = draw(study, Plan { ..plan, effort: 0 }) catch :no_fair_question(_) | :all_forbidden {
+    return
+  }
+
+  drawn = draw(study, plan)
+  expect drawn.versions[..9] == draw(study, Plan { ..plan, versions: 9 }).versions
+  for versions in 10..=plan.versions {
+    before = largest_error(unimproved, versions) else continue
+    expect largest_error(drawn, versions) is some(after) and after <= 1.25 * before
+  }
 }
 
 // These are too large for the full search to make up for an unlucky draw.

@@ -130,3 +130,21 @@ pub fn tree_study(edit rng: Rng) -> Study {
 
   Study.new(features, forbidden)
 }
+
+// A study whose orders and forbidden combinations often rule out even counts. It may be impossible.
+pub fn lopsided_study(edit rng: Rng) -> Study {
+  orders = Order.all[rng.below(2)..]
+  shapes =
+    List.filled_by(rng.between(2, 6), _ => (rng.between(2, 5), orders[rng.below(orders.size)]))
+  features = study_of(shapes).features
+  var forbidden = List<List<(Text, Text)>>()
+  for _ in 0..rng.below(4) {
+    [first, second] = rng.sample(features, 2) else panic("there are two")
+    level = first.levels[rng.below(first.levels.size)]
+    for other in rng.sample(second.levels, rng.between(1, second.levels.size - 1)) {
+      forbidden.push([(first.name, level), (second.name, other)])
+    }
+  }
+
+  study_of(shapes, forbidden)
+}

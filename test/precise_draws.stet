@@ -6,7 +6,9 @@ fn check_needs(design: Design, least: Int, most: Int) {
   if not design.confounds.is_empty() { panic("{design.confounds[0]}") }
 
   needed = choices.respondents_needed(design, 0.1)
-  if not least <= needed <= most { panic("{needed} respondents are needed, not {least} to {most}") }
+  if not least <= needed <= most {
+    panic("{needed} respondents are needed, not {least} to {most}")
+  }
 }
 
 fn check_balconies() {
@@ -22,7 +24,9 @@ fn check_balconies() {
 
   plan = Plan { versions: 100, questions: 12, alternatives: 3, seed: 1 }
   check_needs(choices.draw(study, Plan { ..plan, effort: 0 }), 125, 125)
-  for seed in 1..=5 { check_needs(choices.draw(study, Plan { ..plan, seed }), 1, 150) }
+  for seed in 1..=5 {
+    check_needs(choices.draw(study, Plan { ..plan, seed }), 1, 150)
+  }
 
   short = choices.draw(study, Plan { ..plan, versions: 4 })
   if short.versions != choices.draw(study, plan).versions[..4] { panic("the first four differ") }
