@@ -47,6 +47,31 @@ pub fn apartments() -> Design {
   drawing.draw(study, Plan { versions: 4, questions: 8, alternatives: 3, seed: 1 })
 }
 
+// Ten versions of twelve questions, two lines to each. A digit is a level. They're well balanced,
+// but they only just tell the tiers from the prices.
+const plan_questions: List<Text> = [
+  "0200-1021 1120-0201 1001-0220 0110-1001 0121-1010 1020-0111",
+  "0221-1100 1111-0200 0211-1020 0210-1101 1011-0100 0221-1010",
+  "0210-1021 1110-0221 0101-1010 0221-1000 0220-1101 1120-0211",
+  "1021-0100 0200-1111 1000-0111 1011-0120 0201-1120 0210-1001",
+  "0210-1001 1020-0211 1001-0120 1011-0100 1020-0111 1111-0200",
+  "0221-1010 0201-1120 0221-1110 1021-0200 1000-0121 1101-0210",
+  "1100-0211 1020-0101 1011-0120 0110-1021 0210-1001 0201-1120",
+  "1111-0200 0121-1010 0111-1000 1021-0200 1101-0220 0221-1010",
+  "0211-1120 0201-1120 0210-1021 0100-1021 1111-0220 1000-0221",
+  "0111-1000 1011-0100 0121-1010 1101-0210 0201-1010 1001-0220",
+  "0110-1001 0120-1001 0211-1100 0221-1100 0101-1010 1020-0111",
+  "0200-1021 0210-1121 1020-0201 1011-0200 0220-1111 0221-1010",
+  "0200-1111 1010-0101 0221-1110 0211-1020 1120-0211 0220-1101",
+  "1021-0100 1000-0211 0120-1001 1010-0121 0110-1001 0200-1021",
+  "0101-1020 0211-1120 0120-1001 1101-0210 0210-1021 0100-1011",
+  "1121-0200 0221-1010 1110-0201 0221-1000 1000-0111 1111-0220",
+  "0220-1011 1121-0200 0221-1100 1001-0220 1121-0210 1000-0111",
+  "0110-1021 0211-1000 0201-1110 0201-1010 0101-1020 1011-0120",
+  "1001-0210 0201-1120 1111-0220 1020-0211 0111-1000 0210-1101",
+  "0201-1010 1100-0221 0100-1021 1010-0121 1011-0120 0200-1021",
+]
+
 pub fn plans() -> Design {
   study = Study.new(
     [
@@ -58,7 +83,11 @@ pub fn plans() -> Design {
     [[("tier", "premium"), ("price", "$10")], [("tier", "basic"), ("price", "$30")]],
   )
 
-  drawing.draw(study, Plan { versions: 10, questions: 12, alternatives: 2, seed: 1 })
+  questions = plan_questions.join(" ").words().map(question => {
+    question.split('-').map(digits => digits.bytes.map(digit => Int(digit) - Int('0')))
+  })
+
+  Design.review(study, List.filled_by(10, at => copy questions[12 * at..12 * at + 12]))
 }
 
 // A small design that nothing has improved. It often has confounds, repeats and dull questions, its
