@@ -72,6 +72,36 @@ pub fn Forecast.replacing(self, worths: Worths, removed: Question, added: Questi
   var steps = List<Step>()
   if not @push_steps(edit steps, worths, added, 1.0) { return none }
   if not @push_steps(edit steps, worths, removed, -1.0) { return none }
+  @change_by(steps)
+}
+
+// The same, for several questions at once.
+pub fn Forecast.replacing_all(
+  self,
+  worths: Worths,
+  removed: [Question],
+  added: [Question],
+) -> Change? {
+  proved require guesses.fits(worths, @features)
+  proved require rules.are_well_formed(@features, removed)
+    and rules.are_well_formed(@features, added)
+  claim if result is some(change) { @can_apply(change) }
+
+  var steps = List<Step>()
+  for question in added {
+    if not @push_steps(edit steps, worths, question, 1.0) { return none }
+  }
+
+  for question in removed {
+    if not @push_steps(edit steps, worths, question, -1.0) { return none }
+  }
+
+  @change_by(steps)
+}
+
+fn Forecast.change_by(self, take steps: List<Step>) -> Change? {
+  proved require every step in steps { step.direction.size == @rows.size }
+  claim if result is some(change) { @can_apply(change) }
 
   var variances = copy @variances
   for step in steps {

@@ -29,6 +29,25 @@ test "a forecast that's kept up to date matches a fresh one" (seed: Int) {
   }
 }
 
+test "so does one in which several questions are replaced at once" (seed: Int) {
+  var rng = random.new(seed)
+  possible = possible_study(edit rng)
+  worths = possible.features.map(feature => feature.levels.map(_ => rng.float() * 2.0))
+  questions = possible.random_version(6, edit rng)
+  added = possible.random_version(rng.between(0, 3), edit rng)
+  change = forecast_of(possible.features, worths, questions, 0.001)
+      .replacing_all(worths, questions[..added.size], added)
+    else panic("it makes sense")
+  for at, fresh in forecast_of(
+    possible.features,
+    worths,
+    added + questions[added.size..],
+    0.001,
+  ).variances {
+    expect change.variances[at].is_near(fresh, fresh * 1e-8)
+  }
+}
+
 test "so does one that's extended by more questions, for the pairs that it's given" (seed: Int) {
   var rng = random.new(seed)
   possible = possible_study(edit rng)
