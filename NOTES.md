@@ -48,6 +48,11 @@
 - Ahead of balance, a version avoids asking a question twice. Where a feature with several levels
   has no order, it also avoids an alternative that one other beats on every feature. A small study
   may still get both.
+- Precision comes ahead of balance, in a plan of any size. Each version, with those before it, is
+  compared with as many unimproved ones, with no guesses. Balance gives way if the largest error is
+  about 5% above theirs, and a question may be repeated or dull if it would stay about 18% above. A
+  low `effort` doesn't shorten that search. Versions aren't compared while they're too few to measure
+  everything, or while the unimproved ones measure less.
 - Ahead of all those, a swap is made if it lets more effects be told apart. That's a search, so a
   confound that's reported isn't always unavoidable.
 - Asking for more versions, with the same seed, leaves the first ones as they were.

@@ -5,6 +5,7 @@ import ./blind_spots { BlindSpots }
 import ./design { Design, Version }
 import ./draft { Draft }
 import ./exhaustive
+import ./precision { Model }
 import ./rules { Question }
 import ./sampling
 import ./shortages
@@ -12,6 +13,7 @@ import ./study { Study }
 import ./swaps
 import ./tally { Tally }
 import ./untangling
+import ./yardstick { Yardstick }
 
 // The first turn at finding a fair question. Chance gets this many steps however low the
 // `search_limit`, which is plenty for a question that a person could read.
@@ -82,10 +84,51 @@ pub fn draw(study: Study, plan: Plan) -> Design fails DrawError {
 
   spare = first_question(study, plan, edit rng)
 
-  // Each version makes up for what those before it showed too little of, or couldn't measure.
-  var versions = List<Version>()
-  var earlier = Tally.new(study.features), spots = BlindSpots.new(study.features)
+  unimproved = unimproved_versions(study, plan, spare, rng)
+  if plan.effort == 0 { return design.report(study, unimproved) }
+
+  model = Model.new(study, []) catch _ { never }
+  design.report(study, improved_versions(model, plan, spare, unimproved, rng))
+}
+
+// These are what the plan gets with an effort of 0.
+fn unimproved_versions(study: Study, plan: Plan, spare: Question, start: Rng) -> List<Version> {
+  proved require is_valid_plan(plan)
+    and spare.size == plan.alternatives
+    and rules.is_fair(study, spare)
+  claim design.are_all_fair(study, result) and has_shape(result, plan)
+
+  var versions = List<Version>(), rng = copy start
   for _ in 0..plan.versions {
+    invariant design.are_all_fair(study, versions)
+    invariant every version in versions {
+      design.has_size(version, plan.questions, plan.alternatives)
+    }
+
+    versions.push(shuffled(random_version(study, plan, spare, edit rng), edit rng))
+  }
+
+  versions
+}
+
+// Each version makes up for what those before it showed too little of, or measured too poorly.
+fn improved_versions(
+  model: Model,
+  plan: Plan,
+  spare: Question,
+  unimproved: [Version],
+  start: Rng,
+) -> List<Version> {
+  proved require is_valid_plan(plan)
+    and spare.size == plan.alternatives
+    and rules.is_fair(model.study, spare)
+  proved require design.are_all_fair(model.study, unimproved) and has_shape(unimproved, plan)
+  claim design.are_all_fair(model.study, result) and has_shape(result, plan)
+
+  study = model.study
+  var versions = List<Version>(), rng = copy start, yardstick = Yardstick.new(model)
+  var earlier = Tally.new(study.features), spots = BlindSpots.new(study.features)
+  for at in 0..plan.versions {
     // This is why the report needn't check the questions again.
     invariant design.are_all_fair(study, versions)
     invariant every version in versions {
@@ -94,13 +137,15 @@ pub fn draw(study: Study, plan: Plan) -> Design fails DrawError {
 
     var draft = Draft.new(study, random_version(study, plan, spare, edit rng), earlier)
     swaps.balance(edit draft, plan.effort, edit rng)
-    spots = untangling.untangle(edit draft, spots, plan.effort, edit rng)
+    var left = untangling.untangle(edit draft, spots, plan.effort, edit rng)
+    yardstick.enforce(edit draft, versions, spots, edit left, unimproved[..at + 1], edit rng)
     (version, overall) = draft.finish()
     versions.push(shuffled(version, edit rng))
     earlier = overall
+    spots = left
   }
 
-  design.report(study, versions)
+  versions
 }
 
 fn check_plan(plan: Plan) fails DrawError {

@@ -192,7 +192,7 @@ fn prior_for(largest_error: F64) -> F64 {
   (1e-7 / (largest_error * largest_error)).clamp(1e-12, 1e-3)
 }
 
-fn forecast_of(
+pub fn forecast_of(
   model: Model,
   versions: [Version],
   unknowns: [Setting],

@@ -1,0 +1,105 @@
+// Gives up as much of a version's balance as it takes to bring the design's variances down.
+
+import random { Rng }
+import ./blind_spots { BlindSpots }
+import ./checked
+import ./design { Version }
+import ./draft { Cost, Draft }
+import ./forecast { Forecast }
+import ./guesses { Worths }
+import ./rules { Question }
+import ./swaps
+
+// How many swaps to try for each cell. A plan's `effort` has no say, since a low one mustn't be an
+// excuse for a ruined design.
+const effort = 20
+
+pub data Goal {
+  // The most that any watched variance should be.
+  ceiling: F64,
+  // Whether that's worth a repeated or dull question.
+  allows_blemishes: Bool,
+  worths: read Worths,
+  // Fair questions to borrow. In a cramped study, no swap might come upon one that's needed.
+  lenders: [Version],
+  // The blind spots that the earlier versions left, and how many of them this one may leave.
+  earlier: read BlindSpots,
+  spot_count: Int,
+}
+
+// The forecast is for the whole design, with the draft in it, and is kept up to date.
+pub fn catch_up(edit draft: Draft, edit forecast: Forecast, goal: Goal, edit rng: Rng) {
+  proved require draft.is_settled()
+    and forecast.features == draft.study.features
+    and suits(goal, draft)
+  claim draft.is_settled() and forecast.features == draft.study.features
+
+  var excess = excess_of(forecast.variances, goal.ceiling)
+  if excess == 0.0 { return }
+
+  any_imbalance = Cost {
+    blemishes: if goal.allows_blemishes { Int.max_value() } else { 0 },
+    imbalance: Int.max_value(),
+  }
+
+  var kept = copy draft.questions
+  tries = checked.multiply(effort, draft.cell_count())
+  for tried in 0..tries {
+    if excess > 0.0 and tried == tries / 2 {
+      // Small changes have got stuck, so it may be better to start from the last lender.
+      for at, question in goal.lenders[goal.lenders.size - 1] { draft.set_question(at, question) }
+    } else if excess > 0.0 and rng.below(4) == 0 {
+      borrow(edit draft, goal.lenders, edit rng)
+    } else {
+      swaps.try_swap(edit draft, edit rng)
+    }
+
+    // A swap may cost anything if it lowers the excess. Once there's none, the rest of the tries
+    // win back what balance they can.
+    changed = draft.changed_questions()
+    if not changed.is_empty()
+        and draft.cost_within(if excess > 0.0 { any_imbalance } else { Cost {} }) is some(cost)
+        and forecast.replacing_all(
+          goal.worths,
+          changed.map(at => kept[at]),
+          changed.map(at => draft.questions[at]),
+        ) is some(change)
+        and (excess_of(change.variances, goal.ceiling), cost) <= (excess, Cost {})
+        and goal.earlier.after(draft.questions).count() <= goal.spot_count {
+      draft.keep()
+      forecast.apply(change)
+      excess = excess_of(forecast.variances, goal.ceiling)
+      for at in changed { kept[at] = draft.questions[at] }
+    } else {
+      draft.undo()
+    }
+  }
+}
+
+// The squares make the variances that are furthest over the ceiling count for the most.
+fn excess_of(variances: [F64], ceiling: F64) -> F64 {
+  variances.sum(variance => max(0.0, variance - ceiling).powi(2))
+}
+
+// Half of the questions come from the last lender, which is the likeliest to have something new.
+fn borrow(edit draft: Draft, lenders: [Version], edit rng: Rng) {
+  proved require lenders.size > 0 and can_lend(lenders, draft)
+
+  lender = lenders[if rng.below(2) == 0 { lenders.size - 1 } else { rng.below(lenders.size) }]
+  draft.set_question(rng.below(draft.question_count), lender[rng.below(lender.size)])
+}
+
+// For claims.
+
+spec fn suits(goal: Goal, draft: Draft) -> Bool {
+  guesses.fits(goal.worths, draft.study.features)
+    and goal.earlier.features == draft.study.features
+    and goal.lenders.size > 0
+    and can_lend(goal.lenders, draft)
+}
+
+pub spec fn can_lend(lenders: [Version], draft: Draft) -> Bool {
+  design.are_all_fair(draft.study, lenders) and every lender in lenders {
+    design.has_size(lender, draft.question_count, draft.question_size)
+  }
+}
