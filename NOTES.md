@@ -4,6 +4,9 @@
 - Should today's offer be let off rules 1 to 3? The ticket doesn't say so, so it isn't. An offer with
   a forbidden combination is refused, and so is one that's best or worst on everything where every
   feature has an order, even though it's what people really have.
+- Rule 14 is kept by a search, which no study is known to defeat. If one did, should `draw` still
+  return the unimproved questions? It does, since rule 14 must hold, but they wouldn't start with
+  the versions that a shorter plan got.
 
 ## Rules that must always hold
 1. Nobody is shown an alternative with a combination that I forbade.
@@ -55,7 +58,8 @@
   everything, or while the unimproved ones measure less.
 - Ahead of all those, a swap is made if it lets more effects be told apart. That's a search, so a
   confound that's reported isn't always unavoidable.
-- Asking for more versions, with the same seed, leaves the first ones as they were.
+- Asking for more versions, with the same seed, leaves the first ones as they were, unless only the
+  unimproved questions would keep rule 14.
 - The order of the questions, and of each one's alternatives, is random.
 - A plan needs at least one version, one question and two alternatives. With an `effort` of 0, the
   questions keep the rules, but aren't improved.

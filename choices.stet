@@ -28,6 +28,7 @@ import ./src/offers
 import ./src/precision
 import ./src/respondents as counting
 import ./src/rules
+import ./src/safeguard
 import ./src/sampling
 import ./src/sharpening
 import ./src/study
@@ -66,7 +67,7 @@ pub type OfferError = offering.OfferError
 // Draws the questionnaires that the plan asks for.
 pub fn draw(study: Study, plan: Plan) -> Design fails DrawError {
   claim terminates
-  claim never panics except [checked.too_large]
+  claim never panics except [checked.too_large, blind_spots.BlindSpots.own_levels]
 
   // The design is for this study, and has as many versions, questions and alternatives as planned.
   claim if succeeds {
@@ -113,13 +114,18 @@ pub proof fn swaps_keep_precision(study: Study, plan: Plan) {
       and standard_errors(unimproved, plan.versions) returns before
       and (every error in before { error.value is not none }) {
     standard_errors(drawn, plan.versions) never fails
-      and if standard_errors(drawn, plan.versions) returns after {
-        every error in after {
-          error.value is some(value)
-            and any other in before { other.value is some(was) and value <= 1.25 * was }
-        }
-      }
   }
+
+  claim if draw(study, plan) returns drawn
+      and draw(study, Plan { ..plan, effort: 0 }) returns unimproved
+      and drawn.versions != unimproved.versions
+      and standard_errors(unimproved, plan.versions) returns before
+      and (every error in before { error.value is not none })
+      and standard_errors(drawn, plan.versions) returns after {
+    safeguard.are_near(precision.values_of(after), precision.values_of(before))
+  }
+
+  drawing.is_checked_against_no_effort(study, plan)
 }
 
 // Each comparison's standard error, when this many respondents are dealt the versions in turn.

@@ -33,6 +33,9 @@ pub fn catch_up(edit draft: Draft, edit forecast: Forecast, goal: Goal, edit rng
     and forecast.features == draft.study.features
     and suits(goal, draft)
   claim draft.is_settled() and forecast.features == draft.study.features
+  claim draft.study == old draft.study
+  claim draft.question_count == old draft.question_count
+    and draft.question_size == old draft.question_size
 
   var excess = excess_of(forecast.variances, goal.ceiling)
   if excess == 0.0 { return }
@@ -45,6 +48,9 @@ pub fn catch_up(edit draft: Draft, edit forecast: Forecast, goal: Goal, edit rng
   var kept = copy draft.questions
   tries = checked.multiply(effort, draft.cell_count())
   for tried in 0..tries {
+    invariant kept.size == draft.question_count
+      and rules.are_well_formed(draft.study.features, kept)
+
     if excess > 0.0 and tried == tries / 2 {
       // Small changes have got stuck, so it may be better to start from the last lender.
       for at, question in goal.lenders[goal.lenders.size - 1] { draft.set_question(at, question) }

@@ -1,12 +1,17 @@
 // Draws a whole design from a study and a plan.
 
+part proofs/drawing
+
 import random { Rng }
 import ./blind_spots { BlindSpots }
+import ./catching_up
 import ./design { Design, Version }
 import ./draft { Draft }
 import ./exhaustive
+import ./guesses
 import ./precision { Model }
 import ./rules { Question }
+import ./safeguard
 import ./sampling
 import ./shortages
 import ./study { Study }
@@ -53,6 +58,16 @@ DrawError is Shown {
   }
 }
 
+// What a plan gets whatever its effort.
+data Start {
+  // A first fair question.
+  spare: Question,
+  // As it was once that had been found.
+  rng: Rng,
+  // The versions for an effort of 0.
+  unimproved: List<Version>,
+}
+
 pub fn draw(study: Study, plan: Plan) -> Design fails DrawError {
   claim if succeeds { result.study == study and has_shape(result.versions, plan) }
   claim (fails :too_small(_, _)) == not is_valid_plan(plan)
@@ -73,7 +88,41 @@ pub fn draw(study: Study, plan: Plan) -> Design fails DrawError {
 
   claim if is_valid_plan(plan) and rules.has_forbidden_feature(study) { fails :all_forbidden }
 
+  claim if succeeds {
+    start_of(study, Plan { ..plan, effort: 0 }) returns start
+      and if result.versions != start.unimproved {
+        plan.effort > 0
+          and if is_safeguarded(plan) {
+            Model.new(study, []) returns model
+              and safeguard.is_precise_enough(model, result.versions, start.unimproved) returns _
+              and safeguard.is_precise_enough(model, result.versions, start.unimproved)
+          }
+      }
+  }
+
   check_plan(plan)
+  start = start_of(study, Plan { ..plan, effort: 0 })
+  if plan.effort == 0 { return design.report(study, start.unimproved) }
+
+  prove guesses.are_valid_guesses(study.features, [])
+  model = Model.new(study, []) catch _ { never }
+  improved = improved_versions(model, plan, start)
+
+  // No study is known in which the search falls this far behind, but nothing rules it out.
+  if is_safeguarded(plan) and not safeguard.is_precise_enough(model, improved, start.unimproved) {
+    return design.report(study, start.unimproved)
+  }
+
+  design.report(study, improved)
+}
+
+// NOTES.md's rule 14 is only for plans of this size.
+fn is_safeguarded(plan: Plan) -> Bool { plan.versions >= 10 and plan.questions >= 8 }
+
+fn start_of(study: Study, plan: Plan) -> Start fails DrawError {
+  proved require is_valid_plan(plan)
+  claim if succeeds { is_start_for(result, study, plan) }
+
   if shortages.has_no_level_left(study) { fail :all_forbidden }
 
   var rng = random.new(plan.seed)
@@ -83,15 +132,9 @@ pub fn draw(study: Study, plan: Plan) -> Design fails DrawError {
   }
 
   spare = first_question(study, plan, edit rng)
-
-  unimproved = unimproved_versions(study, plan, spare, rng)
-  if plan.effort == 0 { return design.report(study, unimproved) }
-
-  model = Model.new(study, []) catch _ { never }
-  design.report(study, improved_versions(model, plan, spare, unimproved, rng))
+  Start { spare, rng, unimproved: unimproved_versions(study, plan, spare, rng) }
 }
 
-// These are what the plan gets with an effort of 0.
 fn unimproved_versions(study: Study, plan: Plan, spare: Question, start: Rng) -> List<Version> {
   proved require is_valid_plan(plan)
     and spare.size == plan.alternatives
@@ -112,34 +155,35 @@ fn unimproved_versions(study: Study, plan: Plan, spare: Question, start: Rng) ->
 }
 
 // Each version makes up for what those before it showed too little of, or measured too poorly.
-fn improved_versions(
-  model: Model,
-  plan: Plan,
-  spare: Question,
-  unimproved: [Version],
-  start: Rng,
-) -> List<Version> {
-  proved require is_valid_plan(plan)
-    and spare.size == plan.alternatives
-    and rules.is_fair(model.study, spare)
-  proved require design.are_all_fair(model.study, unimproved) and has_shape(unimproved, plan)
+fn improved_versions(model: Model, plan: Plan, start: Start) -> List<Version> {
+  proved require is_valid_plan(plan) and is_start_for(start, model.study, plan)
   claim design.are_all_fair(model.study, result) and has_shape(result, plan)
 
   study = model.study
-  var versions = List<Version>(), rng = copy start, yardstick = Yardstick.new(model)
+  var versions = List<Version>(), rng = copy start.rng, yardstick = Yardstick.new(model)
   var earlier = Tally.new(study.features), spots = BlindSpots.new(study.features)
   for at in 0..plan.versions {
+    invariant versions.size == at and yardstick.model.study == study
+    invariant earlier.features == study.features and spots.features == study.features
+
     // This is why the report needn't check the questions again.
     invariant design.are_all_fair(study, versions)
     invariant every version in versions {
       design.has_size(version, plan.questions, plan.alternatives)
     }
 
-    var draft = Draft.new(study, random_version(study, plan, spare, edit rng), earlier)
+    var draft = Draft.new(study, random_version(study, plan, start.spare, edit rng), earlier)
     swaps.balance(edit draft, plan.effort, edit rng)
     var left = untangling.untangle(edit draft, spots, plan.effort, edit rng)
-    yardstick.enforce(edit draft, versions, spots, edit left, unimproved[..at + 1], edit rng)
+    prove draft.study == study
+    prove draft.question_count == plan.questions and draft.question_size == plan.alternatives
+    prove catching_up.can_lend(start.unimproved[..at + 1], draft)
+    yardstick.enforce(edit draft, versions, spots, edit left, start.unimproved[..at + 1], edit rng)
+    prove draft.study == study
+    prove draft.question_count == plan.questions and draft.question_size == plan.alternatives
     (version, overall) = draft.finish()
+    prove design.has_size(version, plan.questions, plan.alternatives)
+    prove rules.are_fair(study, version)
     versions.push(shuffled(version, edit rng))
     earlier = overall
     spots = left
@@ -287,4 +331,11 @@ pub spec fn chance_limit(plan: Plan) -> Int { max(plan.search_limit, first_turn_
 pub spec fn has_shape(versions: [Version], plan: Plan) -> Bool {
   versions.size == plan.versions
     and every version in versions { design.has_size(version, plan.questions, plan.alternatives) }
+}
+
+spec fn is_start_for(start: Start, study: Study, plan: Plan) -> Bool {
+  start.spare.size == plan.alternatives
+    and rules.is_fair(study, start.spare)
+    and design.are_all_fair(study, start.unimproved)
+    and has_shape(start.unimproved, plan)
 }

@@ -12,6 +12,7 @@ import ./coverage
 import ./design { Version }
 import ./draft { Draft }
 import ./forecast { Forecast }
+import ./guesses
 import ./outlook
 import ./precision { Model }
 import ./shortages
@@ -64,7 +65,9 @@ pub fn Yardstick.enforce(
   proved require earlier.features == draft.study.features and spots.features == earlier.features
   proved require unimproved.size > 0 and catching_up.can_lend(unimproved, draft)
   claim draft.is_settled() and spots.features == earlier.features
-  claim @model.study == old @model.study
+  claim @model.study == old @model.study and draft.study == old draft.study
+  claim draft.question_count == old draft.question_count
+    and draft.question_size == old draft.question_size
 
   latest = unimproved[unimproved.size - 1]
   @spots = @spots.after(latest)
@@ -114,6 +117,7 @@ fn Yardstick.measured_pairs(self) -> List<Pair> {
 
   features = @model.study.features
   peers = List.filled_by(features.size, at => @spots.first_peers(at, features[at].levels.size))
+  prove guesses.fits(peers, features)
   @model.pairs.filter(pair => peers[pair.feature][pair.earlier] == peers[pair.feature][pair.later])
 }
 
