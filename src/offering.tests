@@ -1,6 +1,7 @@
 import ./cases { brands }
 import ./precision
 import ./respondents
+import ./samples { ordered }
 import ./study { Feature }
 
 fn shirts(versions: [Version]) -> Design {
@@ -110,6 +111,27 @@ test "a replacement doesn't repeat an earlier or a later question, if it has a c
   version = with_offer(original, [("brand", "A")]).versions[0]
   expect version.map(question => question.sorted()).sorted()
     == [[[0], [1], [2]], [[0], [1], [3]], [[0], [1], [4]]]
+}
+
+// For the studies in samples.tests, whose levels are named by their numbers.
+fn with_levels(original: Design, offer: Alternative) -> Design {
+  features = original.study.features
+  with_offer(original, List.filled_by(offer.size, at => (features[at].name, "{offer[at]}")))
+}
+
+fn replaced_count(question: Question, original: Question) -> Int {
+  List.filled_by(original.size, at => question[at] != original[at]).count(differs => differs)
+}
+
+test "an earlier question gives way to a later one that has no other replacements" {
+  first: Question = [[1, 1, 0], [2, 0, 2], [0, 2, 1]]
+  second: Question = [[1, 2, 2], [2, 1, 0], [3, 0, 1]]
+  original: Version = each([first, second], [second, first])
+  version = with_levels(Design.review(ordered([4, 3, 3]), [original]), [1, 2, 2]).versions[0]
+  expect version[0].sorted() != version[1].sorted()
+  for at, question in original {
+    expect replaced_count(version[at], question) == if question == first { 2 } else { 1 }
+  }
 }
 
 test "a forbidden offer is refused, unless nobody would be shown it" {
