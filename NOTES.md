@@ -37,6 +37,8 @@
     guesses, and one respondent for each version. If the questions that it gets with an `effort` of 0
     measure every comparison, so does the drawn design, and its largest error is at most 1.25 times
     theirs.
+15. Within its search limit, adding the offer never leaves a repeat that other replacements in just
+    one question would remove, with no more replaced and no new repeat.
 
 ## Other rules
 - Where a feature with several levels has no order, only an alternative that's at least as good as

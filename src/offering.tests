@@ -1,7 +1,10 @@
+import random
 import ./cases { brands }
+import ./drawing { Plan }
 import ./precision
 import ./respondents
-import ./samples { ordered }
+import ./samples { every_alternative, ordered, tiny_inputs }
+import ./sampling
 import ./study { Feature }
 
 fn shirts(versions: [Version]) -> Design {
@@ -132,6 +135,55 @@ test "an earlier question gives way to a later one that has no other replacement
   for at, question in original {
     expect replaced_count(version[at], question) == if question == first { 2 } else { 1 }
   }
+}
+
+// Every fair question with the offer and this many others, with its alternatives sorted.
+fn every_question(study: Study, offer: Alternative, size: Int) -> List<Question> {
+  others = every_alternative(study).filter(other => other != offer)
+  var sets: List<Question> = [[]]
+  for _ in 0..size {
+    sets = sets.flat_map(start => {
+      others.filter(next => start.all(each => each < next)).map(next => start + [next])
+    })
+  }
+
+  sets.map(set => (set + [offer]).sorted()).filter(each => rules.find_fault(study, each) is none)
+}
+
+// Any question that isn't in the version would have to replace more than a repeated one did.
+fn check_no_needless_repeat(original: Design, offer: Alternative, size: Int) {
+  offered = with_levels(original, offer) catch OfferError(:no_room(_, _) | :forbidden) { return }
+  possible = every_question(original.study, offer, size)
+  for number, version in offered.versions {
+    asked = version.map(question => question.sorted())
+    for at, was in original.versions[number] {
+      if asked.count(other => other == asked[at]) == 1 { continue }
+      for other in possible.filter(each => not asked.has(each)) {
+        expect was.count(each => each == offer or not other.has(each))
+          > replaced_count(version[at], was)
+      }
+    }
+  }
+}
+
+test "no repeat is left that other replacements in one question would remove" (seed: Int) {
+  var rng = random.new(seed)
+  (features, forbidden) = tiny_inputs(edit rng)
+  study = each(Study.new(features, forbidden), ordered(List.filled_by(3, _ => rng.between(2, 4))))
+  size = rng.between(2, 3)
+  version = List.filled(rng.between(2, 12), size)
+    .filter_map(_ => sampling.random_question(study, size, edit rng))
+  offer = rng.sample(every_alternative(study), 1)[0]
+  check_no_needless_repeat(Design.review(study, [version]), offer, size)
+}
+
+test "nor is one left in 300 drawn versions" {
+  plan = Plan { versions: 300, questions: 12, alternatives: 3, seed: 1 }
+  cases: List<(List<Int>, Alternative)> = [([4, 3, 3], [1, 2, 2]), ([3, 3, 3, 2], [0, 0, 1, 0])]
+  (level_counts, offer) = each(cases)
+  drawn = drawing.draw(ordered(level_counts), plan)
+  expect with_levels(drawn, offer) succeeds
+  check_no_needless_repeat(drawn, offer, 3)
 }
 
 test "a forbidden offer is refused, unless nobody would be shown it" {
