@@ -95,10 +95,12 @@
 - Today's offer keeps rules 1 to 3 like any alternative. Where a question would break them with the
   offer in it, as few of its made-up alternatives as possible are replaced. The rest keep their
   places. A made-up alternative that's the same as the offer is replaced too.
-- A replacement is usually like the alternative whose place it takes. It avoids making a version ask
-  a question twice, though a small study may leave no choice. Nothing is balanced again afterwards.
+- A replacement is usually like the alternative whose place it takes. A repeat may stay where avoiding
+  it would replace more, or take changing several questions at once. Nothing is balanced again
+  afterwards.
 - `add_offer`'s `search_limit` is for each question, and a negative one is refused before all else.
-  A try at keeping certain alternatives gets about a hundredth of it.
+  A try at keeping certain alternatives gets about a hundredth of it. A mended question that's a
+  repeat then gets the whole limit again, to look for other replacements.
 - An offer's names are checked first, then whether it's forbidden, and then the questions in order.
   A pair that names a feature again, with an unknown level, is refused for the level.
 - A design with no questions shows nobody the offer, so it takes even a forbidden one.

@@ -68,6 +68,39 @@ pub fn mend(
   arranged(proof_only(study), mending.keep_more(start, keepable, share), question, offer)
 }
 
+// Looks for another way to mend a question, which isn't `asked` and replaces no more than the
+// `repeat` did. Returns none if there's no such way, or if the steps run out.
+pub fn mend_differently(
+  study: Study,
+  question: Question,
+  offer: Alternative,
+  repeat: Question,
+  asked: Set<Question>,
+  search_limit: Int,
+  seed: Int,
+) -> Question? {
+  proved require rules.is_fair(study, question) and rules.is_complete(study.features, offer)
+  proved require search_limit >= 0
+  claim terminates
+  claim never panics
+  claim if result is some(mended) {
+    rules.is_fair(study, mended) and is_extended(mended, question, offer)
+  }
+
+  var mending = Mending {
+    study,
+    question,
+    offer,
+    asked,
+    rng: random.new(seed),
+    budget: Budget.new(search_limit),
+  }
+
+  keepable = mending.keepable()
+  found = mending.find_unasked(keepable, count_among(keepable, repeat)) catch _ { none }
+  arranged(proof_only(study), try found, question, offer)
+}
+
 // The made-up alternatives that could each share a question with the offer.
 fn Mending.keepable(self) -> List<Alternative> {
   claim not result.has(@offer)
@@ -111,6 +144,34 @@ fn Mending.keep_more(
   best
 }
 
+// Tries each way to keep this many. None is cut short, so only the whole limit can hide an answer.
+fn Mending.find_unasked(edit self, keepable: [Alternative], count: Size) -> Question?
+    fails OutOfSteps {
+  proved require not keepable.has(@offer)
+  claim if succeeds and result is some(found) { @is_solved_by(found) }
+
+  var choices: List<Choice> = [Choice { kept: [], decided: 0 }]
+  while choices.pop() is some(choice) {
+    decreases @budget.steps_left
+    invariant every each in choices { each.decided <= keepable.size and not each.kept.has(@offer) }
+
+    @budget.spend(1)
+    if choice.kept.size >= count {
+      (kept, replaced) = @split(choice.kept)
+      found = @take_turn(kept, replaced, @budget.steps_left) else continue
+      if not @asked.has(found.sorted()) { return found }
+    } else if choice.kept.size + keepable.size - choice.decided >= count {
+      choices.push(Choice { kept: choice.kept, decided: choice.decided + 1 })
+      choices.push(Choice {
+        kept: choice.kept + [keepable[choice.decided]],
+        decided: choice.decided + 1,
+      })
+    }
+  }
+
+  none
+}
+
 fn count_among(alternatives: [Alternative], question: Question) -> Size {
   alternatives.count(alternative => question.has(alternative))
 }
@@ -133,15 +194,25 @@ fn Mending.fill(edit self, wanted: [Alternative], steps: Int) -> Question? fails
     not filling.can_fill(@study, [@offer], @question.size + 1)
   }
 
-  kept = @question.filter(alternative => wanted.has(alternative)) + [@offer]
-  replaced = @question.filter(alternative => not wanted.has(alternative))
-  prove kept.size + replaced.size == @question.size + 1
+  (kept, replaced) = @split(wanted)
 
   // Alternatives like the replaced ones do the least harm to the design's balance. But where space
   // is tight, those like the offer leave the most room for each other.
   @take_turn(kept, replaced, steps / 10) catch _ {
     @take_turn(kept, List.filled(replaced.size, @offer), steps)
   }
+}
+
+// Returns the wanted alternatives followed by the offer, and then those that have to be replaced.
+fn Mending.split(self, wanted: [Alternative]) -> (Question, Question) {
+  proved require not wanted.has(@offer)
+  claim result.0.size + result.1.size == @question.size + 1
+  claim result.0.has(@offer) and rules.has_no_repeat(result.0)
+  claim rules.are_complete(@study.features, result.0)
+    and rules.are_complete(@study.features, result.1)
+
+  kept = @question.filter(alternative => wanted.has(alternative)) + [@offer]
+  (kept, @question.filter(alternative => not wanted.has(alternative)))
 }
 
 fn Mending.take_turn(edit self, kept: Question, models: [Alternative], steps: Int) -> Question?

@@ -103,3 +103,20 @@ test "a question of up to 14 alternatives is mended wherever there's room" (seed
 
   expect mended(study, question, offers[rng.below(offers.size)]) is not none
 }
+
+test "a repeat is avoided by keeping another alternative, unless the steps run out" {
+  // The offer is plainly best with these two, and just one alternative of another brand is allowed.
+  study = study_of(
+    [(2, :unordered), (3, :best_first)],
+    [[("a", "1"), ("b", "0")], [("a", "1"), ("b", "1")]],
+  )
+  question: Question = [[0, 1], [0, 2]]
+  repeat: Question = [[0, 1], [1, 2], [0, 0]]
+  other: Question = [[1, 2], [0, 2], [0, 0]]
+  asked = Set.of([repeat.sorted()])
+  expect mend_differently(study, question, [0, 0], repeat, asked, 1000, 1) == other
+  expect mend_differently(study, question, [0, 0], repeat, asked, 5, 1) is none
+
+  both = Set.of([repeat.sorted(), other.sorted()])
+  expect mend_differently(study, question, [0, 0], repeat, both, Int.max_value(), 1) is none
+}

@@ -96,6 +96,45 @@ fn extend_version(
     asked.add(extended[at].sorted())
   }
 
+  without_needless_repeats(study, extended, version, offer, search_limit, seed: number)
+}
+
+// A question may have taken the only replacements that a later one had, or kept alternatives that
+// left it no others. One pass is enough, since what's repeated is still asked after it's changed
+// here. So a question that finds nothing new never will.
+fn without_needless_repeats(
+  study: Study,
+  take extended: Version,
+  original: Version,
+  offer: Alternative,
+  search_limit: Int,
+  seed: Size,
+) -> Version {
+  proved require rules.are_fair(study, original) and rules.is_complete(study.features, offer)
+  proved require rules.are_fair(study, extended) and is_extension(study, extended, original, offer)
+  proved require search_limit >= 0
+  claim rules.are_fair(study, result) and is_extension(study, result, original, offer)
+
+  var copies = extended.group_by(question => question.sorted())
+  var asked = Set.of(copies.keys())
+  for at, question in original {
+    if extended[at][..question.size] == question { continue }
+    if edit copies.get(extended[at].sorted()) is some(same) and same.size > 1 {
+      other = mending.mend_differently(
+        study,
+        question,
+        offer,
+        extended[at],
+        asked,
+        search_limit,
+        seed + at,
+      )
+      extended[at] = other else continue
+      asked.add(extended[at].sorted())
+      _ = same.pop()
+    }
+  }
+
   extended
 }
 

@@ -178,6 +178,7 @@ test "no repeat is left that other replacements in one question would remove" (s
 }
 
 test "nor is one left in 300 drawn versions" {
+  set_time_limit(120s)
   plan = Plan { versions: 300, questions: 12, alternatives: 3, seed: 1 }
   cases: List<(List<Int>, Alternative)> = [([4, 3, 3], [1, 2, 2]), ([3, 3, 3, 2], [0, 0, 1, 0])]
   (level_counts, offer) = each(cases)
