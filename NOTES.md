@@ -1,9 +1,6 @@
 # Notes
 
 ## Open questions
-- Should today's offer be let off rules 1 to 3? The ticket doesn't say so, so it isn't. An offer with
-  a forbidden combination is refused, and so is one that's best or worst on everything where every
-  feature has an order, even though it's what people really have.
 - Rule 14 is kept by a search, which no study is known to defeat. If one did, should `draw` still
   return the unimproved questions? It does, since rule 14 must hold, but they wouldn't start with
   the versions that a shorter plan got.
@@ -92,7 +89,8 @@
 - Sharpening only returns new questions if no number of respondents up to the number of versions is
   too extreme for them, even one that was for the original. That could otherwise get a target
   refused that used to have an answer, against rule 11.
-- Today's offer keeps rules 1 to 3 like any alternative. Where a question would break them with the
+- Today's offer keeps rules 1 to 3 like any alternative, even though it's what people really have.
+  Where a question would break them with the
   offer in it, as few of its made-up alternatives as possible are replaced. The rest keep their
   places. A made-up alternative that's the same as the offer is replaced too.
 - A replacement is usually like the alternative whose place it takes. A repeat may stay where avoiding

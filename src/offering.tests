@@ -3,7 +3,7 @@ import ./cases { brands }
 import ./drawing { Plan }
 import ./precision
 import ./respondents
-import ./samples { every_alternative, ordered, tiny_inputs }
+import ./samples { every_alternative, ordered, study_of, tiny_inputs }
 import ./sampling
 import ./study { Feature }
 
@@ -185,6 +185,40 @@ test "nor is one left in 300 drawn versions" {
   drawn = drawing.draw(ordered(level_counts), plan)
   expect with_levels(drawn, offer) succeeds
   check_no_needless_repeat(drawn, offer, 3)
+}
+
+test "with two ordered features, no number of questions makes up for the offer" {
+  (versions, questions) = each((20, 8), (100, 20))
+  drawn = drawing.draw(ordered([5, 5]), Plan { versions, questions, alternatives: 2, seed: 1 })
+  expect respondents.needed(drawn, 0.1, []) succeeds
+  expect respondents.needed(with_levels(drawn, [2, 2]), 0.1, []) fails :unmeasurable(_)
+}
+
+test "a third feature does, or one with no order, or some versions without the offer" {
+  plan = Plan { versions: 20, questions: 8, alternatives: 2, seed: 1 }
+  expect with_levels(drawing.draw(ordered([5, 5, 2]), plan), [2, 2, 0]).confounds == []
+
+  one_order = study_of([(5, :best_first), (5, :unordered)])
+  expect with_levels(drawing.draw(one_order, plan), [2, 2]).confounds == []
+
+  drawn = drawing.draw(ordered([5, 5]), plan)
+  mixed = with_levels(drawn, [2, 2]).versions[..10] + drawn.versions[10..]
+  expect Design.review(drawn.study, mixed).confounds == []
+}
+
+fn dull_count(survey: Design) -> Int {
+  survey.versions.flat_map(version => version).count(question => {
+    question.any(
+      first => question.count(other => rules.outclasses(survey.study.features, first, other)) > 1
+    )
+  })
+}
+
+test "where a feature has no order, an alternative that's no trade-off with the offer stays" {
+  study = study_of([(3, :best_first), (3, :best_first), (3, :best_first), (2, :unordered)])
+  drawn = drawing.draw(study, Plan { versions: 100, questions: 12, alternatives: 3, seed: 1 })
+  expect dull_count(drawn) == 0
+  expect dull_count(with_levels(drawn, [1, 1, 1, 0])) == 925
 }
 
 test "a forbidden offer is refused, unless nobody would be shown it" {
