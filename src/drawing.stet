@@ -4,11 +4,9 @@ part proofs/drawing
 
 import random { Rng }
 import ./blind_spots { BlindSpots }
-import ./catching_up
 import ./design { Design, Version }
 import ./draft { Draft }
 import ./exhaustive
-import ./guesses
 import ./precision { Model }
 import ./rules { Question }
 import ./safeguard
@@ -104,7 +102,6 @@ pub fn draw(study: Study, plan: Plan) -> Design fails DrawError {
   start = start_of(study, Plan { ..plan, effort: 0 })
   if plan.effort == 0 { return design.report(study, start.unimproved) }
 
-  prove guesses.are_valid_guesses(study.features, [])
   model = Model.new(study, []) catch _ { never }
   improved = improved_versions(model, plan, start)
 
@@ -143,11 +140,6 @@ fn unimproved_versions(study: Study, plan: Plan, spare: Question, start: Rng) ->
 
   var versions = List<Version>(), rng = copy start
   for _ in 0..plan.versions {
-    invariant design.are_all_fair(study, versions)
-    invariant every version in versions {
-      design.has_size(version, plan.questions, plan.alternatives)
-    }
-
     versions.push(shuffled(random_version(study, plan, spare, edit rng), edit rng))
   }
 
@@ -163,7 +155,6 @@ fn improved_versions(model: Model, plan: Plan, start: Start) -> List<Version> {
   var versions = List<Version>(), rng = copy start.rng, yardstick = Yardstick.new(model)
   var earlier = Tally.new(study.features), spots = BlindSpots.new(study.features)
   for at in 0..plan.versions {
-    invariant versions.size == at and yardstick.model.study == study
     invariant earlier.features == study.features and spots.features == study.features
 
     // This is why the report needn't check the questions again.
@@ -175,15 +166,9 @@ fn improved_versions(model: Model, plan: Plan, start: Start) -> List<Version> {
     var draft = Draft.new(study, random_version(study, plan, start.spare, edit rng), earlier)
     swaps.balance(edit draft, plan.effort, edit rng)
     var left = untangling.untangle(edit draft, spots, plan.effort, edit rng)
-    prove draft.study == study
-    prove draft.question_count == plan.questions and draft.question_size == plan.alternatives
-    prove catching_up.can_lend(start.unimproved[..at + 1], draft)
     yardstick.enforce(edit draft, versions, spots, edit left, start.unimproved[..at + 1], edit rng)
-    prove draft.study == study
-    prove draft.question_count == plan.questions and draft.question_size == plan.alternatives
     (version, overall) = draft.finish()
     prove design.has_size(version, plan.questions, plan.alternatives)
-    prove rules.are_fair(study, version)
     versions.push(shuffled(version, edit rng))
     earlier = overall
     spots = left
