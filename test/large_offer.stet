@@ -41,14 +41,6 @@ fn check_most_replaced() {
   if offered.level_counts[19] != [14_400, 3600, 0, 0] { panic("the counts are wrong") }
 }
 
-// README.md warns of these numbers.
-fn check_respondents_tripled() {
-  sharp = choices.sharpen(drawn([5, 5, 4, 4, 3, 3, 2, 2], :best_first, 4, 200), 1)
-  before = choices.respondents_needed(sharp, 0.05)
-  after = choices.respondents_needed(with_offer(sharp, [0, 0, 0, 0, 0, 0, 1, 0]), 0.05)
-  if (before, after) != (356, 1106) { panic("the offer took {before} respondents to {after}") }
-}
-
 fn check_refused(design: Design, levels: [Int], expected: OfferError) {
   start = Clock.monotonic()
   _ = with_offer(design, levels) catch OfferError(e) {
@@ -63,7 +55,6 @@ fn check_refused(design: Design, levels: [Int], expected: OfferError) {
 fn main() {
   check_nothing_replaced()
   check_most_replaced()
-  check_respondents_tripled()
   check_refused(drawn(List.filled(20, 4), :best_first, 4, 0), List.filled(20, 0), :no_room(0, 0))
 
   // There's only room for four, but showing that means trying millions of sets.

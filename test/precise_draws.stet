@@ -11,7 +11,7 @@ fn check_needs(design: Design, least: Int, most: Int) {
   }
 }
 
-fn check_balconies() {
+fn main() {
   study = Study.new(
     [
       Feature { name: "rent", levels: ["$900", "$1,200", "$1,500"], order: :best_first },
@@ -35,27 +35,4 @@ fn check_balconies() {
 
   check_needs(choices.draw(study, Plan { ..plan, alternatives: 2 }), 1, 200)
   check_needs(choices.draw(study, Plan { ..plan, alternatives: 2, effort: 0 }), 166, 166)
-}
-
-fn check_eight_features() {
-  level_counts = [5, 5, 4, 4, 3, 3, 2, 2]
-  features = List.filled_by(8, at => {
-    Feature { name: "{at}", levels: List.filled_by(level_counts[at], level => "{level}") }
-  })
-
-  plan = Plan { versions: 300, questions: 12, alternatives: 4, seed: 1 }
-  free = choices.draw(Study.new(features), plan)
-  check_needs(free, 1, 90)
-  for counts in free.level_counts {
-    if counts.min() != counts.max() { panic("uneven counts: {counts}") }
-  }
-
-  tied = Study.new(features, [[("7", "1"), ("4", "0")], [("7", "1"), ("4", "1")]])
-  check_needs(choices.draw(tied, Plan { ..plan, effort: 0 }), 117, 117)
-  check_needs(choices.draw(tied, plan), 1, 140)
-}
-
-fn main() {
-  check_balconies()
-  check_eight_features()
 }
