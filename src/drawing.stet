@@ -113,7 +113,7 @@ pub fn draw(study: Study, plan: Plan) -> Design fails DrawError {
   design.report(study, improved)
 }
 
-// NOTES.md's rule 14 is only for plans of this size.
+// NOTES.md's rule 12 is only for plans of this size.
 fn is_safeguarded(plan: Plan) -> Bool { plan.versions >= 10 and plan.questions >= 8 }
 
 fn start_of(study: Study, plan: Plan) -> Start fails DrawError {

@@ -5,7 +5,7 @@ import ./bars { Bar }
 import ./design { Version }
 import ./precision { Model }
 
-// Whether the drawn versions keep rule 14, with one respondent for each.
+// Whether the drawn versions keep NOTES.md's rule 12, with one respondent for each.
 pub fn is_precise_enough(model: Model, drawn: [Version], unimproved: [Version]) -> Bool {
   proved require design.are_all_fair(model.study, drawn)
     and design.are_all_fair(model.study, unimproved)
