@@ -153,7 +153,7 @@ test "every level is shown, however the features are tied together and listed" (
   for counts in draw(tree_study(edit rng), plan).level_counts { expect not counts.has(0) }
 }
 
-fn apartments(leases: [Text] = ["1 year"], forbidden: [List<(Text, Text)>] = []) -> Study {
+fn lease_study(leases: [Text] = ["1 year"], forbidden: [List<(Text, Text)>] = []) -> Study {
   Study.new(
     [
       Feature { name: "rent", levels: ["$900", "$1,200", "$1,500"], order: :best_first },
@@ -164,10 +164,10 @@ fn apartments(leases: [Text] = ["1 year"], forbidden: [List<(Text, Text)>] = [])
   )
 }
 
-const apartment_plan = Plan { versions: 2, questions: 12, alternatives: 3, seed: 1 }
+const lease_plan = Plan { versions: 2, questions: 12, alternatives: 3, seed: 1 }
 
 test "with a fixed lease, every two apartments are still a trade-off" {
-  drawn = draw(apartments(), apartment_plan)
+  drawn = draw(lease_study(), lease_plan)
   for question in drawn.versions.flat_map(version => version) {
     expect question.sorted() == [[0, 0, 0], [1, 1, 0], [2, 2, 0]]
   }
@@ -180,10 +180,10 @@ test "with a fixed lease, every two apartments are still a trade-off" {
 }
 
 test "a fixed feature makes no room for more alternatives" {
-  expect draw(apartments(), Plan { ..apartment_plan, alternatives: 4 }) fails :no_fair_question(4)
+  expect draw(lease_study(), Plan { ..lease_plan, alternatives: 4 }) fails :no_fair_question(4)
 
   one_brand = study_of([(1, :unordered), (100, :best_first)])
-  expect draw(one_brand, Plan { ..apartment_plan, alternatives: 30 }) fails :no_fair_question(30)
+  expect draw(one_brand, Plan { ..lease_plan, alternatives: 30 }) fails :no_fair_question(30)
 }
 
 fn verdict_on(study: Study, question: Question) -> Text {
@@ -193,13 +193,13 @@ fn verdict_on(study: Study, question: Question) -> Text {
 
 test "an outclassed apartment is refused in review, unless a second lease is listed" {
   question: Question = [[0, 1, 0], [1, 1, 0], [2, 2, 0]]
-  expect verdict_on(apartments(), question)
+  expect verdict_on(lease_study(), question)
     == "in question 0 of version 0, "
       + "alternative 0 is at least as good as alternative 1 on every feature"
 
   leases: List<Text> = ["1 year", "2 years"]
-  expect Design.review(apartments(leases), [[question]]) succeeds
-  expect Design.review(apartments(leases, [[("lease", "2 years")]]), [[question]]) succeeds
+  expect Design.review(lease_study(leases), [[question]]) succeeds
+  expect Design.review(lease_study(leases, [[("lease", "2 years")]]), [[question]]) succeeds
 }
 
 test "adding a fixed feature, anywhere and with any order, changes no question's verdict" (
@@ -256,7 +256,7 @@ test "two brands that a question compares aren't said to be indistinguishable" {
 }
 
 test "guesses are optional, and sharpening has an effort of 200 unless it's given another" {
-  drawn = draw(apartments(["1 year", "2 years"]), apartment_plan)
+  drawn = draw(lease_study(["1 year", "2 years"]), lease_plan)
   zeros = [Guess { feature: "rent", worths: [0.0, 0.0, 0.0] }]
   expect standard_errors(drawn, 100) == standard_errors(drawn, 100, zeros)
   expect respondents_needed(drawn, 0.1) == respondents_needed(drawn, 0.1, zeros)

@@ -1,12 +1,6 @@
-import ./cases { brands, guess }
+import ./cases { ab, ac, bc, brands, even, extreme_guesses, lopsided_design, milder }
 import ./design { Design }
 import ./guesses { Guess }
-import ./rules { Question }
-import ./samples { unordered }
-
-const ab: Question = [[0], [1]]
-const ac: Question = [[0], [2]]
-const bc: Question = [[1], [2]]
 
 fn miss_of(original: Design, versions: [Version], given: [Guess] = []) -> Int? {
   model = Model.new(original.study, given)
@@ -35,11 +29,8 @@ test "a lost comparison or a larger error is a miss, though later versions make 
 }
 
 test "errors that are too extreme set no bar, and never meet one" {
-  given = ["a", "b", "c"].map(name => guess(name, [-10.0, 10.0]))
-  even: Version = [[[1, 0, 0], [0, 1, 0]], [[1, 0, 0], [0, 0, 1]]]
-  lopsided: Question = [[0, 0, 0], [1, 1, 1]]
-  milder: Question = [[0, 0, 0], [1, 0, 0]]
-  design = Design.review(unordered([2, 2, 2]), [even + [lopsided], [milder]])
+  given = extreme_guesses()
+  design = lopsided_design([[milder]])
   expect miss_of(design, [even, [milder, milder]], given) is none
   expect miss_of(design, design.versions, given) == 1
 }

@@ -1,11 +1,12 @@
-// The designs that the tests of errors, respondents and sharpening share.
+// The studies and designs that several modules' tests share.
 
 import random { Rng }
 import ./design { Design, Version }
 import ./drawing { Plan }
 import ./guesses { Guess }
+import ./rules { Question }
 import ./sampling
-import ./samples { tiny_inputs }
+import ./samples { tiny_inputs, unordered }
 import ./study { Feature, Study }
 
 pub fn guess(feature: Str, worths: [F64]) -> Guess { Guess { feature, worths } }
@@ -15,6 +16,11 @@ pub fn brands(count: Int, versions: [Version], forbidden: [List<(Text, Text)>] =
   levels = List.filled_by(count, at => "{Char(u8(Int('A') + at))}")
   Design.review(Study.new([Feature { name: "brand", levels }], forbidden), versions)
 }
+
+// Questions that compare two of those brands.
+pub const ab: Question = [[0], [1]]
+pub const ac: Question = [[0], [2]]
+pub const bc: Question = [[1], [2]]
 
 pub fn brand_and_color(version: Version) -> Design {
   study = Study.new([
@@ -34,8 +40,9 @@ pub fn price_and_brand() -> Design {
   Design.review(study, [[[[0, 0], [1, 1]], [[0, 1], [1, 0]]]])
 }
 
-pub fn apartments() -> Design {
-  study = Study.new(
+// The study in README.md's example, and its plan.
+pub fn apartments() -> Study {
+  Study.new(
     [
       Feature { name: "rent", levels: ["$900", "$1,200", "$1,500"], order: :best_first },
       Feature { name: "size", levels: ["studio", "1 bedroom", "2 bedrooms"], order: :worst_first },
@@ -43,8 +50,23 @@ pub fn apartments() -> Design {
     ],
     [[("rent", "$900"), ("size", "2 bedrooms")]],
   )
+}
 
-  drawing.draw(study, Plan { versions: 4, questions: 8, alternatives: 3, seed: 1 })
+pub const apartment_plan = Plan { versions: 4, questions: 8, alternatives: 3, seed: 1 }
+
+// Guesses at the ends of their range, and questions about the three features that they name. The
+// even ones only tell the features' worths against each other. If the rest has to come from the
+// lopsided one, whose answer is all but certain, the errors are too extreme. The milder one will
+// do.
+pub fn extreme_guesses() -> List<Guess> { ["a", "b", "c"].map(name => guess(name, [-10.0, 10.0])) }
+
+pub const even: Version = [[[1, 0, 0], [0, 1, 0]], [[1, 0, 0], [0, 0, 1]]]
+pub const milder: Question = [[0, 0, 0], [1, 0, 0]]
+const lopsided: Question = [[0, 0, 0], [1, 1, 1]]
+
+// Its first version is too extreme to judge by itself.
+pub fn lopsided_design(later: [Version]) -> Design {
+  Design.review(unordered([2, 2, 2]), [even + [lopsided]] + later)
 }
 
 // Ten versions of twelve questions, two lines to each. A digit is a level. They're well balanced,

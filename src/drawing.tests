@@ -1,3 +1,4 @@
+import ./cases { apartments }
 import ./respondents
 import ./samples { one_allowed_brand, ordered, study_of, unordered }
 import ./study { Order }
@@ -373,10 +374,8 @@ test "balance doesn't cost precision where every feature has an order" {
 }
 
 test "the swaps still gain precision where that goes with balance" {
-  apartments =
-    study_of([(3, :best_first), (3, :worst_first), (3, :unordered)], [[("a", "0"), ("b", "2")]])
-  expect needs(apartments, 4, 8, 3, effort: 0) == 181
-  expect needs(apartments, 4, 8, 3) <= 105
+  expect needs(apartments(), 4, 8, 3, effort: 0) == 181
+  expect needs(apartments(), 4, 8, 3) <= 105
 
   five = study_of([
     (4, :best_first),

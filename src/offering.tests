@@ -2,6 +2,7 @@ import random
 import ./cases { brands }
 import ./drawing { Plan }
 import ./precision
+import ./recount { dull_count }
 import ./respondents
 import ./samples { every_alternative, ordered, study_of, tiny_inputs }
 import ./sampling
@@ -16,7 +17,7 @@ fn shirts(versions: [Version]) -> Design {
   Design.review(study, versions)
 }
 
-fn apartments(versions: [Version], forbidden: [List<(Text, Text)>] = []) -> Design {
+fn rent_and_size(versions: [Version], forbidden: [List<(Text, Text)>] = []) -> Design {
   features = [
     Feature { name: "rent", levels: ["$900", "$1,200", "$1,500"], order: :best_first },
     Feature { name: "size", levels: ["studio", "1 bedroom", "2 bedrooms"], order: :worst_first },
@@ -96,14 +97,14 @@ test "a bad offer is refused, even if there's no question to put it in" {
 }
 
 test "an offer that's a trade-off with each apartment changes none of them" {
-  offered = with_offer(apartments([[[[0, 0], [2, 2]]]]), middling)
+  offered = with_offer(rent_and_size([[[[0, 0], [2, 2]]]]), middling)
   expect offered.versions == [[[[0, 0], [2, 2], [1, 1]]]]
   expect offered.level_counts == [[1, 1, 1], [1, 1, 1]]
 }
 
 test "only the questions that the offer would spoil are changed, and the counts follow" {
   offered =
-    with_offer(apartments([[[[2, 2], [0, 0]]], [[[1, 1], [0, 0]], [[0, 1], [2, 2]]]]), middling)
+    with_offer(rent_and_size([[[[2, 2], [0, 0]]], [[[1, 1], [0, 0]], [[0, 1], [2, 2]]]]), middling)
   expect offered.versions[0] == [[[2, 2], [0, 0], [1, 1]]]
   expect offered.versions[1] == [[[2, 2], [0, 0], [1, 1]], [[0, 0], [2, 2], [1, 1]]]
   expect offered.level_counts == [[3, 3, 3], [3, 3, 3]]
@@ -206,36 +207,29 @@ test "a third feature does, or one with no order, or some versions without the o
   expect Design.review(drawn.study, mixed).confounds == []
 }
 
-fn dull_count(survey: Design) -> Int {
-  survey.versions.flat_map(version => version).count(question => {
-    question.any(
-      first => question.count(other => rules.outclasses(survey.study.features, first, other)) > 1
-    )
-  })
-}
-
 test "where a feature has no order, an alternative that's no trade-off with the offer stays" {
   study = study_of([(3, :best_first), (3, :best_first), (3, :best_first), (2, :unordered)])
   drawn = drawing.draw(study, Plan { versions: 100, questions: 12, alternatives: 3, seed: 1 })
-  expect dull_count(drawn) == 0
-  expect dull_count(with_levels(drawn, [1, 1, 1, 0])) == 925
+  offered = with_levels(drawn, [1, 1, 1, 0])
+  expect drawn.versions.sum(version => dull_count(study.features, version)) == 0
+  expect offered.versions.sum(version => dull_count(study.features, version)) == 925
 }
 
 test "a forbidden offer is refused, unless nobody would be shown it" {
-  expect with_offer(apartments([[], [[[0, 0], [2, 2]]]], [middling]), middling) fails :forbidden
-  expect with_offer(apartments([[], []], [middling]), middling).versions == [[], []]
+  expect with_offer(rent_and_size([[], [[[0, 0], [2, 2]]]], [middling]), middling) fails :forbidden
+  expect with_offer(rent_and_size([[], []], [middling]), middling).versions == [[], []]
 }
 
 test "an offer that's best or worst on everything is refused" {
   offer: List<(Text, Text)> =
     each([("rent", "$900"), ("size", "2 bedrooms")], [("rent", "$1,500"), ("size", "studio")])
-  expect with_offer(apartments([[[[0, 0], [2, 2]]]]), offer) fails :no_room(0, 0)
+  expect with_offer(rent_and_size([[[[0, 0], [2, 2]]]]), offer) fails :no_room(0, 0)
 }
 
 test "the first question that has no room is named" {
   full: Question = [[0, 0], [1, 1], [2, 2]]
   expect with_offer(
-    apartments([[], [[[0, 0], [1, 1]], [[0, 0], [2, 2]], full, full]]),
+    rent_and_size([[], [[[0, 0], [1, 1]], [[0, 0], [2, 2]], full, full]]),
     middling,
   ) fails :no_room(1, 2)
   expect "{OfferError.no_room(1, 2)}"
@@ -244,7 +238,7 @@ test "the first question that has no room is named" {
 }
 
 test "running out of steps isn't taken for a lack of room" {
-  original = apartments([[[[0, 0], [2, 2]], [[0, 0], [1, 1]]]])
+  original = rent_and_size([[[[0, 0], [2, 2]], [[0, 0], [1, 1]]]])
   expect add_offer(original, middling, 0) fails :gave_up(0, 1, 0)
   expect add_offer(original, middling, each(100, Int.max_value())) succeeds
   expect add_offer(original, middling, -1) fails :negative_search_limit

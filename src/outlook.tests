@@ -1,9 +1,5 @@
 import ./bars { early_bars }
-import ./cases { brands }
-
-const ab: Question = [[0], [1]]
-const ac: Question = [[0], [2]]
-const bc: Question = [[1], [2]]
+import ./cases { ab, ac, bc, brands }
 
 // Whether a question of one version may be replaced, in a search that has got from the original to
 // these versions.

@@ -1,5 +1,5 @@
 import random
-import ./cases { brand_and_color, brands, guess, plans, price_and_brand, ragged }
+import ./cases { brand_and_color, brands, extreme_guesses, guess, plans, price_and_brand, ragged }
 import ./samples
 import ./sampling
 import ./textbook { random_guesses }
@@ -82,7 +82,7 @@ test "guesses at the ends of their range get errors, unless together they're too
     == ["A B 3115.0127", "A C 3115.0127", "B C 0.2000"]
 
   study = samples.unordered([2, 2, 2, 2])
-  given = ["a", "b", "c"].map(name => guess(name, [-10.0, 10.0]))
+  given = extreme_guesses()
   even: rules.Question = [[0, 0, 0, 0], [0, 0, 0, 1]]
   lopsided: rules.Question = [[0, 0, 0, 0], [1, 1, 1, 0]]
   expect standard_errors(Design.review(study, [[even, lopsided]]), 1, given) fails :too_extreme

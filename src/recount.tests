@@ -1,9 +1,9 @@
-// Scores a version from nothing, for the tests of the code that keeps a running score.
+// Scores a version from nothing, for the tests of the code that changes one.
 
 import ./counts
 import ./design { Version }
 import ./draft { Cost }
-import ./rules { Alternative }
+import ./rules { Alternative, Question }
 import ./study { Feature }
 import ./tally
 
@@ -37,6 +37,13 @@ pub fn blemishes(features: [Feature], version: Version) -> Int {
   }
 
   total
+}
+
+// How many questions have an alternative that's at least as good as another on every feature.
+pub fn dull_count(features: [Feature], questions: [Question]) -> Int {
+  questions.count(question => {
+    question.any(first => question.count(other => rules.outclasses(features, first, other)) > 1)
+  })
 }
 
 // How much worse the second version is than the first.

@@ -1,6 +1,8 @@
 import random
-import ./cases { brand_and_color, brands, guess, plans, price_and_brand, ragged }
-import ./rules { Question }
+import ./cases {
+  brand_and_color, brands, even, extreme_guesses, guess, lopsided_design, milder, plans,
+  price_and_brand, ragged,
+}
 import ./samples { unordered }
 import ./textbook { random_guesses }
 
@@ -55,11 +57,8 @@ test "a target has to be above 0, and within reach of a billion respondents" {
 }
 
 test "a version that's too lopsided to judge only matters if the answer depends on it" {
-  given = ["a", "b", "c"].map(name => guess(name, [-10.0, 10.0]))
-  even: Version = [[[1, 0, 0], [0, 1, 0]], [[1, 0, 0], [0, 0, 1]]]
-  lopsided: Question = [[0, 0, 0], [1, 1, 1]]
-  milder: Question = [[0, 0, 0], [1, 0, 0]]
-  review = Design.review(unordered([2, 2, 2]), [even + [lopsided], even, [milder]])
+  given = extreme_guesses()
+  review = lopsided_design([even, [milder]])
   expect needed(review, 1000.0, given) == 1458
   expect needed(review, 1e14, given) fails :too_extreme
   expect needed(Design.review(review.study, review.versions[..2]), 1.0, given) fails :too_extreme

@@ -1,6 +1,10 @@
-import ./cases { apartments, brands, guess, plans, price_and_brand, ragged }
+import ./cases {
+  apartment_plan, apartments, brands, even, extreme_guesses, guess, lopsided_design, milder, plans,
+  price_and_brand, ragged,
+}
 import ./drawing { Plan }
 import ./respondents { needed }
+import ./recount { dull_count }
 import ./rules { Question }
 import ./sampling
 import ./samples { possible_study, unordered }
@@ -8,12 +12,6 @@ import ./textbook { random_guesses }
 
 fn repeats_in(version: Version) -> Int {
   version.size - Set.of(version.map(question => question.sorted())).size
-}
-
-fn dull_count(features: [Feature], version: Version) -> Int {
-  version.count(question => {
-    question.any(first => question.count(other => rules.outclasses(features, first, other)) > 1)
-  })
 }
 
 fn errors_with(design: Design, respondents: Int, given: [Guess]) -> List<F64?> {
@@ -36,7 +34,7 @@ fn check_every_number(design: Design, sharp: Design, given: [Guess]) {
 }
 
 test "the apartments need far fewer respondents once they're sharpened" {
-  design = apartments()
+  design = drawing.draw(apartments(), apartment_plan)
   given = [guess("rent", [0.0, -1.0, -2.0]), guess("size", [0.0, 1.0, 2.0])]
   expect needed(design, 0.1, given) == 248
   sharp = sharpen(design, 1, given, 200)
@@ -57,7 +55,7 @@ test "the plans need far fewer too, with no dull questions and a report of their
 }
 
 test "the seed decides the questions" {
-  design = apartments()
+  design = drawing.draw(apartments(), apartment_plan)
   expect sharpen(design, 1, [], 3).versions == sharpen(design, 1, [], 3).versions
   expect sharpen(design, 1, [], 3).versions != sharpen(design, 2, [], 3).versions
 }
@@ -72,7 +70,7 @@ test "a negative effort is refused, and so are bad or extreme guesses with any e
   }
 
   version: Version = [[[0, 0, 0, 0], [0, 0, 0, 1]], [[0, 0, 0, 0], [1, 1, 1, 0]]]
-  given = ["a", "b", "c"].map(name => guess(name, [-10.0, 10.0]))
+  given = extreme_guesses()
   expect sharpen(
     Design.review(unordered([2, 2, 2, 2]), [version]),
     1,
@@ -176,11 +174,8 @@ test "no number of respondents is worse off, however many versions there are" (s
 }
 
 test "a first version that's too extreme to judge doesn't stop sharpening, or leave a count in doubt" {
-  given = ["a", "b", "c"].map(name => guess(name, [-10.0, 10.0]))
-  even: Version = [[[1, 0, 0], [0, 1, 0]], [[1, 0, 0], [0, 0, 1]]]
-  lopsided: Question = [[0, 0, 0], [1, 1, 1]]
-  milder: Question = [[0, 0, 0], [1, 0, 0]]
-  design = Design.review(unordered([2, 2, 2]), [even + [lopsided], even, [milder]])
+  given = extreme_guesses()
+  design = lopsided_design([even, [milder]])
   expect errors_with(design, 1, given) fails :too_extreme
 
   sharp = sharpen(design, 1, given, 200)

@@ -76,7 +76,8 @@ fn chance_of_both(question: Question, chances: [Integer], a: Setting, b: Setting
   sum
 }
 
-// Each comparison's error, in the ticket's order, or none if it's unmeasurable.
+// Each comparison's error, or none if it's unmeasurable. They're listed by feature, then earlier
+// level, then later level.
 pub fn errors_of(design: Design, respondents: Int, guesses: [Guess]) -> List<F64?> {
   levels = settings_of(design.study.features)
   allowed = levels.filter(level => not design.study.forbidden.has([level]))
