@@ -1,11 +1,8 @@
 // Times the two slow kinds of sharpening that README.md gives figures for: a feature with many
 // levels, and questions with many alternatives.
 
-import choices { Feature, Order, Plan, Study }
-
-fn feature(name: Str, level_count: Size, order: Order = :unordered) -> Feature {
-  Feature { name, levels: List.filled_by(level_count, level => "{level}"), order }
-}
+import choices { Feature, Plan, Study }
+import ../test/support { feature }
 
 fn time_sharpening(name: Str, features: [Feature], versions: Int, alternatives: Int) {
   design =

@@ -1,21 +1,12 @@
 // Sharpens designs that have more versions than they need respondents.
 
-import choices { Design, Feature, Guess, Order, Plan, Study }
+import choices { Design, Feature, Guess, Plan, Study }
+import ./support { feature, largest_error }
 
 const targets = [0.05, 0.1, 0.15, 0.2]
 
-fn feature(name: Str, level_count: Size, order: Order = :unordered) -> Feature {
-  Feature { name, levels: List.filled_by(level_count, level => "{level}"), order }
-}
-
 fn drawn(features: [Feature], questions: Int, alternatives: Int) -> Design {
   choices.draw(Study.new(features), Plan { versions: 300, questions, alternatives, seed: 1 })
-}
-
-// Even one respondent has to measure everything in these designs.
-fn largest_error(design: Design, respondents: Int, guesses: [Guess]) -> F64 {
-  errors = choices.standard_errors(design, respondents, guesses)
-  errors.map(error => error.value else panic("{error}")).max() else panic("no comparisons")
 }
 
 fn check_error(design: Design, respondents: Int, guesses: [Guess], expected: Str) {

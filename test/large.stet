@@ -1,10 +1,7 @@
 // Draws a design as large as a commercial study's, with a version for each of 300 respondents.
 
-import choices { Feature, Order, Plan, Study }
-
-fn feature(name: Str, level_count: Size, order: Order) -> Feature {
-  Feature { name, levels: List.filled_by(level_count, level => "{level}"), order }
-}
+import choices { Study }
+import ./support { feature, large_plan }
 
 fn main() {
   study = Study.new([
@@ -18,7 +15,7 @@ fn main() {
     feature("brand", 6, :unordered),
   ])
 
-  design = choices.draw(study, Plan { versions: 300, questions: 12, alternatives: 4, seed: 1 })
+  design = choices.draw(study, large_plan)
   if not design.confounds.is_empty() { panic("some effects are confounded") }
 
   // 14,400 alternatives divide evenly among any of these features' levels and pairs.

@@ -1,27 +1,16 @@
 // Puts today's offer in designs as large as a commercial study's.
 
-import choices { Design, Feature, OfferError, Order, Plan, Study }
+import choices { Design, OfferError, Plan, Study }
+import ./support { check_time, eight_features, large_plan, numbered_features, with_offer }
 
-fn drawn(level_counts: [Size], order: Order, alternatives: Int, effort: Int) -> Design {
-  study = Study.new(List.filled_by(level_counts.size, at => {
-    Feature { name: "{at}", levels: List.filled_by(level_counts[at], level => "{level}"), order }
-  }))
-
-  choices.draw(study, Plan { versions: 300, questions: 12, alternatives, seed: 1, effort })
-}
-
-fn with_offer(design: Design, levels: [Int]) -> Design {
-  choices.add_offer(design, List.filled_by(levels.size, at => ("{at}", "{levels[at]}")))
-}
-
-fn check_time(job: Str, start: MonotonicTime, limit: Duration) {
-  taken = Clock.monotonic() - start
-  if taken > limit { panic("{job} took {taken}") }
-  Console.print("{job}: {taken}")
+// Unimproved questions, in which every feature has an order.
+fn ordered_design(level_counts: [Size], alternatives: Int) -> Design {
+  study = Study.new(numbered_features(level_counts, :best_first))
+  choices.draw(study, Plan { ..large_plan, alternatives, effort: 0 })
 }
 
 fn check_nothing_replaced() {
-  design = drawn([5, 5, 4, 4, 3, 3, 2, 2], :unordered, 4, 200)
+  design = choices.draw(Study.new(eight_features()), large_plan)
   offer: List<Int> = [0, 0, 0, 0, 0, 0, 1, 0]
   start = Clock.monotonic()
   offered = with_offer(design, offer)
@@ -34,7 +23,7 @@ fn check_nothing_replaced() {
 
 // Only the alternatives with the last feature's best level are a trade-off with this offer.
 fn check_most_replaced() {
-  design = drawn(List.filled(20, 4), :best_first, 4, 0)
+  design = ordered_design(List.filled(20, 4), 4)
   start = Clock.monotonic()
   offered = with_offer(design, List.filled(19, 0) + [1])
   check_time("most replaced", start, 3s)
@@ -55,8 +44,8 @@ fn check_refused(design: Design, levels: [Int], expected: OfferError) {
 fn main() {
   check_nothing_replaced()
   check_most_replaced()
-  check_refused(drawn(List.filled(20, 4), :best_first, 4, 0), List.filled(20, 0), :no_room(0, 0))
+  check_refused(ordered_design(List.filled(20, 4), 4), List.filled(20, 0), :no_room(0, 0))
 
   // There's only room for four, but showing that means trying millions of sets.
-  check_refused(drawn([100, 100], :best_first, 5, 0), [2, 2], :gave_up(0, 0, 20_000_000))
+  check_refused(ordered_design([100, 100], 5), [2, 2], :gave_up(0, 0, 20_000_000))
 }

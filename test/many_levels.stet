@@ -1,28 +1,24 @@
 // Reports on studies with thousands of levels, most of which a short survey leaves unmeasured.
 
-import choices { Feature, Order, Plan, Study }
+import choices { Feature, Plan, Study }
+import ./support { check_time, feature, numbered_features }
 
 // Each takes about a second. Work that grew with the cube of the levels would take over a minute.
 const time_limit = 15s
-
-fn feature(name: Str, level_count: Size, order: Order) -> Feature {
-  Feature { name, levels: List.filled_by(level_count, level => "{level}"), order }
-}
 
 // Returns how many effects are unmeasured.
 fn draw_in_time(features: [Feature], questions: Int, alternatives: Int) -> Int {
   start = Clock.monotonic()
   plan = Plan { versions: 1, questions, alternatives, seed: 1 }
   design = choices.draw(Study.new(features), plan)
-  if Clock.monotonic() - start > time_limit { panic("too slow") }
+  check_time("{features.size} features in {questions} questions", start, time_limit)
   design.confounds.count(confound => confound is :unmeasured(_))
 }
 
 fn main() {
   // However the levels are divided among the features, each that's shown is shown once.
   for feature_count in [1, 2, 10] {
-    features =
-      List.filled_by(feature_count, at => feature("{at}", 3000 / feature_count, :unordered))
+    features = numbered_features(List.filled(feature_count, 3000 / feature_count))
     for questions in [1, 30] {
       unmeasured = draw_in_time(features, questions, 2)
       if unmeasured != 3000 - feature_count * questions * 2 { panic("{unmeasured} are unmeasured") }

@@ -1,15 +1,7 @@
 // Draws long designs in which the best balance would all but confound two features.
 
-import choices { Design, Feature, Plan, Study }
-
-fn check_needs(design: Design, least: Int, most: Int) {
-  if not design.confounds.is_empty() { panic("{design.confounds[0]}") }
-
-  needed = choices.respondents_needed(design, 0.1)
-  if not least <= needed <= most {
-    panic("{needed} respondents are needed, not {least} to {most}")
-  }
-}
+import choices { Feature, Plan, Study }
+import ./support { check_needs }
 
 fn main() {
   study = Study.new(
