@@ -1,6 +1,7 @@
 // Checks whole designs as a researcher would: by the names of the levels, and by counting.
 
 import random { Rng }
+import ./src/cases { apartment_plan, apartments, brands, guess }
 import ./src/samples { Possible, lopsided_study, possible_study, study_of, tree_study, tiny_inputs }
 
 // An alternative as a respondent sees it: a (feature, level) for each feature.
@@ -289,4 +290,86 @@ test "any design that's given an offer ends each question with it, and keeps the
   expect offered.versions.all(version => version.all(question => question.last() == levels))
   expect offered == Design.review(drawn.study, offered.versions)
   expect offered == add_offer(drawn, offer.reversed())
+}
+
+test "a seed gives the very questions that it always has" {
+  drawn = draw(apartments(), apartment_plan)
+  expect drawn.versions[0][0] == [[1, 1, 2], [2, 2, 1], [0, 0, 0]]
+  expect drawn.versions[3][7] == [[2, 2, 2], [1, 1, 1], [0, 0, 0]]
+  expect drawn.level_counts == [[32, 32, 32], [32, 32, 32], [32, 32, 32]]
+}
+
+test "the apartments are drawn, sharpened and given today's offer" {
+  sharp = sharpen(draw(apartments(), apartment_plan), seed: 1)
+  offered = add_offer(sharp, [("rent", "$1,200"), ("size", "1 bedroom"), ("area", "hill")])
+  expect respondents_needed(sharp, 0.1) == 94
+  expect respondents_needed(offered, 0.1) == 122
+  expect offered.versions[0][0] == [[1, 1, 2], [2, 2, 1], [0, 0, 0], [1, 1, 1]]
+  expect offered.level_counts == [[32, 64, 32], [32, 64, 32], [35, 62, 31]]
+}
+
+test "the same offer can be added again, until there's no room" {
+  offer: List<(Text, Text)> = [("brand", "C")]
+  once = add_offer(brands(4, [[[[0], [1]]]]), offer)
+  expect once.versions == [[[[0], [1], [2]]]]
+
+  twice = add_offer(once, offer)
+  expect twice.versions == [[[[0], [1], [3], [2]]]]
+  expect add_offer(twice, offer) fails OfferError(:no_room(0, 0))
+}
+
+test "a bad number is refused ahead of a bad guess, and that ahead of what's unmeasurable" {
+  split = brands(4, [[[[0], [1]], [[2], [3]]]])
+  unknown = [guess("price", [0.0, -1.0])]
+  expect standard_errors(split, 0, unknown) fails :too_few_respondents
+  expect respondents_needed(split, 0.0, unknown) fails :bad_target
+  expect sharpen(split, 1, unknown, effort: -1) fails :negative_effort
+  expect respondents_needed(split, 0.1, unknown) fails BadGuess {
+    feature: "price",
+    fault: :unknown_feature,
+  }
+}
+
+test "a level that's forbidden by itself needs a guess in its order, but has no comparisons" {
+  price = Feature { name: "price", levels: ["$10", "$20", "$30"], order: :best_first }
+  empty = Design.review(Study.new([price], [[("price", "$30")]]), [])
+  expect standard_errors(empty, 1, [guess("price", [0.0, -1.0])]) fails BadGuess {
+    feature: "price",
+    fault: :wrong_count(3),
+  }
+
+  expect standard_errors(empty, 1, [guess("price", [0.0, -1.0, 0.0])]) fails BadGuess {
+    feature: "price",
+    fault: :against_order,
+  }
+
+  errors = standard_errors(empty, 1, [guess("price", [0.0, -1.0, -1.0])])
+  expect errors.map(error => "{error}") == ["price '$10' and '$20': unmeasurable"]
+}
+
+test "the refusal of a question says what's wrong with it" {
+  refusals: List<(Question, Text)> = [
+    ([[0, 0, 0]], "there are fewer than two alternatives"),
+    ([[0, 0, 0], [1, 1]], "alternative 1 doesn't have one level of each feature"),
+    ([[0, 0, 0], [1, 1, 1], [0, 0, 0]], "alternatives 0 and 2 are the same"),
+    (
+      [[1, 0, 0], [0, 1, 0], [2, 1, 0]],
+      "alternative 1 is at least as good as all the others on every feature",
+    ),
+  ]
+
+  (question, reason) = each(refusals)
+  expect verdict_on(apartments(), question) == "in question 0 of version 0, {reason}"
+}
+
+test "the refusal of a plan or an offer says what's wrong with it" {
+  expect draw(apartments(), Plan { ..apartment_plan, alternatives: 1 }) fails too_few
+    and "{too_few}" == "the plan's 'alternatives' has to be at least 2"
+  expect draw(apartments(), Plan { ..apartment_plan, alternatives: 28 }) fails too_many
+    and "{too_many}" == "no 28 alternatives make a fair question: show fewer, or allow more levels"
+
+  reviewed = Design.review(apartments(), [[[[0, 0, 0], [1, 1, 1]]]])
+  offer: List<(Text, Text)> = [("rent", "$900"), ("size", "2 bedrooms"), ("area", "harbor")]
+  expect add_offer(reviewed, offer) fails refusal
+    and "{refusal}" == "the offer has a forbidden combination"
 }

@@ -20,8 +20,14 @@ fn main() {
     check_needs(choices.draw(study, Plan { ..plan, seed }), 1, 150)
   }
 
+  long = choices.draw(study, plan)
+  two_bedrooms = long.pair_counts[1][3][2]
+  if two_bedrooms != [405, 1343] { panic("without a balcony and with one: {two_bedrooms}") }
+  check_needs(long, 138, 138)
+  check_needs(choices.sharpen(long, 1), 76, 76)
+
   short = choices.draw(study, Plan { ..plan, versions: 4 })
-  if short.versions != choices.draw(study, plan).versions[..4] { panic("the first four differ") }
+  if short.versions != long.versions[..4] { panic("the first four differ") }
   check_needs(short, 1, 200)
   check_needs(choices.draw(study, Plan { ..plan, versions: 4, effort: 0 }), 150, 150)
 
