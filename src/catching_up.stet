@@ -5,7 +5,7 @@ import ./blind_spots { BlindSpots }
 import ./checked
 import ./design { Version }
 import ./draft { Cost, Draft }
-import ./forecast { Forecast }
+import ./forecast { Change, Forecast }
 import ./guesses { Worths }
 import ./rules { Question }
 import ./swaps
@@ -23,8 +23,8 @@ pub data Goal {
   // Fair questions to borrow. In a cramped study, no swap might come upon one that's needed.
   lenders: [Version],
   // The blind spots that the earlier versions left, and how many of them this one may leave.
-  earlier: read BlindSpots,
-  spot_count: Int,
+  earlier_spots: read BlindSpots,
+  max_spots: Int,
 }
 
 // The forecast is for the whole design, with the draft in it, and is kept up to date.
@@ -40,45 +40,76 @@ pub fn catch_up(edit draft: Draft, edit forecast: Forecast, goal: Goal, edit rng
   var excess = excess_of(forecast.variances, goal.ceiling)
   if excess == 0.0 { return }
 
-  any_imbalance = Cost {
-    blemishes: if goal.allows_blemishes { Int.max_value() } else { 0 },
-    imbalance: Int.max_value(),
-  }
-
   var kept = copy draft.questions
   tries = checked.multiply(effort, draft.cell_count())
   for tried in 0..tries {
     invariant kept.size == draft.question_count
       and rules.are_well_formed(draft.study.features, kept)
 
-    if excess > 0.0 and tried == tries / 2 {
-      // Small changes have got stuck, so it may be better to start from the last lender.
-      for at, question in goal.lenders[goal.lenders.size - 1] { draft.set_question(at, question) }
-    } else if excess > 0.0 and rng.below(4) == 0 {
-      borrow(edit draft, goal.lenders, edit rng)
+    // Once there's no excess, the rest of the tries win back what balance they can.
+    if excess > 0.0 {
+      try_bold_change(edit draft, goal.lenders, is_halfway: tried == tries / 2, edit rng)
     } else {
       swaps.try_swap(edit draft, edit rng)
     }
 
-    // A swap may cost anything if it lowers the excess. Once there's none, the rest of the tries
-    // win back what balance they can.
-    changed = draft.changed_questions()
-    if not changed.is_empty()
-        and draft.cost_within(if excess > 0.0 { any_imbalance } else { Cost {} }) is some(cost)
-        and forecast.replacing_all(
-          goal.worths,
-          changed.map(at => kept[at]),
-          changed.map(at => draft.questions[at]),
-        ) is some(change)
-        and (excess_of(change.variances, goal.ceiling), cost) <= (excess, Cost {})
-        and goal.earlier.after(draft.questions).count() <= goal.spot_count {
+    if judge(edit draft, kept, forecast, goal, excess) is some(change) {
+      for at in draft.changed_questions() { kept[at] = draft.questions[at] }
       draft.keep()
       forecast.apply(change)
       excess = excess_of(forecast.variances, goal.ceiling)
-      for at in changed { kept[at] = draft.questions[at] }
     } else {
       draft.undo()
     }
+  }
+}
+
+// Makes one change to a draft that's still over the ceiling, which the caller has to keep or undo.
+fn try_bold_change(edit draft: Draft, lenders: [Version], is_halfway: Bool, edit rng: Rng) {
+  proved require lenders.size > 0 and can_lend(lenders, draft)
+
+  if is_halfway {
+    // Small changes have got stuck, so it may be better to start from the last lender.
+    for at, question in lenders[lenders.size - 1] { draft.set_question(at, question) }
+  } else if rng.below(4) == 0 {
+    borrow(edit draft, lenders, edit rng)
+  } else {
+    swaps.try_swap(edit draft, edit rng)
+  }
+}
+
+// If the draft's changes are worth keeping, returns what they'd do to the forecast. That and the
+// excess are for the `kept` questions, which the draft had before. The slowest tests come last.
+fn judge(edit draft: Draft, kept: Version, forecast: Forecast, goal: Goal, excess: F64) -> Change? {
+  proved require forecast.features == draft.study.features and suits(goal, draft)
+  proved require kept.size == draft.question_count
+    and rules.are_well_formed(draft.study.features, kept)
+  claim if result is some(change) {
+    forecast.can_apply(change) and rules.are_fair(draft.study, draft.questions)
+  }
+
+  changed = draft.changed_questions()
+  if changed.is_empty() { return none }
+
+  cost = try draft.cost_within(cost_limit(goal, excess))
+  removed = changed.map(at => kept[at])
+  change = try forecast.replacing_all(goal.worths, removed, changed.map(at => draft.questions[at]))
+
+  // It has to lower the excess, or else leave it as it is at no cost.
+  is_no_worse = (excess_of(change.variances, goal.ceiling), cost) <= (excess, Cost {})
+  if is_no_worse and goal.earlier_spots.after(draft.questions).count() <= goal.max_spots {
+    change
+  } else {
+    none
+  }
+}
+
+// Any imbalance is worth it while there's an excess, and none is afterwards.
+fn cost_limit(goal: Goal, excess: F64) -> Cost {
+  if not excess > 0.0 { return Cost {} }
+  Cost {
+    blemishes: if goal.allows_blemishes { Int.max_value() } else { 0 },
+    imbalance: Int.max_value(),
   }
 }
 
@@ -99,7 +130,7 @@ fn borrow(edit draft: Draft, lenders: [Version], edit rng: Rng) {
 
 spec fn suits(goal: Goal, draft: Draft) -> Bool {
   guesses.fits(goal.worths, draft.study.features)
-    and goal.earlier.features == draft.study.features
+    and goal.earlier_spots.features == draft.study.features
     and goal.lenders.size > 0
     and can_lend(goal.lenders, draft)
 }

@@ -25,10 +25,10 @@ fn caught_up(
   var rng = random.new(seed), forecast = forecast_for(study, version)
   var draft = Draft.new(study, version, Tally.new(study.features))
   worths = Model.new(study, []).worths
-  earlier = BlindSpots.new(study.features)
+  earlier_spots = BlindSpots.new(study.features)
   lenders: List<Version> = [version]
-  spot_count = earlier.after(version).count()
-  goal = Goal { ceiling, allows_blemishes, worths, lenders, earlier, spot_count }
+  max_spots = earlier_spots.after(version).count()
+  goal = Goal { ceiling, allows_blemishes, worths, lenders, earlier_spots, max_spots }
   catch_up(edit draft, edit forecast, goal, edit rng)
   for at, fresh in forecast_for(study, draft.questions).variances {
     expect forecast.variances[at].is_near(fresh, fresh * 1e-6)

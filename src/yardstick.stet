@@ -100,8 +100,8 @@ pub fn Yardstick.enforce(
       allows_blemishes,
       worths: @model.worths,
       lenders: unimproved,
-      earlier,
-      spot_count: spots.count(),
+      earlier_spots: earlier,
+      max_spots: spots.count(),
     }
 
     catching_up.catch_up(edit draft, edit forecasts.drawn, goal, edit rng)
