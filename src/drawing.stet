@@ -16,7 +16,7 @@ import ./study { Study }
 import ./swaps
 import ./tally { Tally }
 import ./untangling
-import ./yardstick { Yardstick }
+import ./yardstick { Progress, Yardstick }
 
 // The first turn at finding a fair question. Chance gets this many steps however low the
 // `search_limit`, which is plenty for a question that a person could read.
@@ -99,6 +99,9 @@ pub fn draw(study: Study, plan: Plan) -> Design fails DrawError {
   }
 
   check_plan(plan)
+
+  // `start_of` never reads the effort. Passing 0 makes this the very call that a plan with no
+  // effort makes, which is how the proof knows that both get the same unimproved questions.
   start = start_of(study, Plan { ..plan, effort: 0 })
   if plan.effort == 0 { return design.report(study, start.unimproved) }
 
@@ -152,29 +155,30 @@ fn improved_versions(model: Model, plan: Plan, start: Start) -> List<Version> {
   claim design.are_all_fair(model.study, result) and has_shape(result, plan)
 
   study = model.study
-  var versions = List<Version>(), rng = copy start.rng, yardstick = Yardstick.new(model)
-  var earlier = Tally.new(study.features), spots = BlindSpots.new(study.features)
-  for at in 0..plan.versions {
-    invariant earlier.features == study.features and spots.features == study.features
+  var done = Progress { versions: [], spots: BlindSpots.new(study.features) }
+  var earlier = Tally.new(study.features), rng = copy start.rng
+  var yardstick = Yardstick.new(model, start.unimproved)
+  for _ in 0..plan.versions {
+    invariant earlier.features == study.features and done.spots.features == study.features
 
     // This is why the report needn't check the questions again.
-    invariant design.are_all_fair(study, versions)
-    invariant every version in versions {
+    invariant design.are_all_fair(study, done.versions)
+    invariant every version in done.versions {
       design.has_size(version, plan.questions, plan.alternatives)
     }
 
     var draft = Draft.new(study, random_version(study, plan, start.spare, edit rng), earlier)
     swaps.balance(edit draft, plan.effort, edit rng)
-    var left = untangling.untangle(edit draft, spots, plan.effort, edit rng)
-    yardstick.enforce(edit draft, versions, spots, edit left, start.unimproved[..at + 1], edit rng)
+    var draft_spots = untangling.untangle(edit draft, done.spots, plan.effort, edit rng)
+    yardstick.enforce(edit draft, edit draft_spots, done, edit rng)
     (version, overall) = draft.finish()
     prove design.has_size(version, plan.questions, plan.alternatives)
-    versions.push(shuffled(version, edit rng))
+    done.versions.push(shuffled(version, edit rng))
+    done.spots = draft_spots
     earlier = overall
-    spots = left
   }
 
-  versions
+  done.versions
 }
 
 fn check_plan(plan: Plan) fails DrawError {

@@ -5,6 +5,9 @@ import ./bars { Bar }
 import ./design { Version }
 import ./precision { Model }
 
+// How many times the unimproved versions' largest error a drawn design may have.
+pub const max_error_ratio = 1.25
+
 // Whether the drawn versions keep NOTES.md's rule 12, with one respondent for each.
 pub fn is_precise_enough(model: Model, drawn: [Version], unimproved: [Version]) -> Bool {
   proved require design.are_all_fair(model.study, drawn)
@@ -30,13 +33,14 @@ fn meets_standard(errors: [F64?], standard: [F64?]) -> Bool {
   proved require errors.size == standard.size and every error in standard { error is not none }
   claim if result { are_near(errors, standard) }
 
-  limits = standard.map(error => error.map(value => 1.25 * value))
+  limits = standard.map(error => error.map(value => max_error_ratio * value))
   Bar.new(limits).is_met_by(errors)
 }
 
 // For claims.
 
-// Every comparison is measured, with at most 1.25 times some error that there was before.
+// Every comparison is measured, with at most 1.25 times some error that there was before. The
+// number is written out, so that a slip in the constant above would be caught.
 pub spec fn are_near(after: [F64?], before: [F64?]) -> Bool {
   every error in after {
     error is some(value) and any other in before { other is some(was) and value <= 1.25 * was }

@@ -6,12 +6,13 @@ import ./tally { Tally }
 // Returns what becomes of a first version, which is held to this unimproved one.
 fn enforced(study: Study, version: Version, unimproved: Version) -> Version {
   model = Model.new(study, [])
-  var yardstick = Yardstick.new(model), rng = random.new(1)
+  standard: List<Version> = [unimproved]
+  var yardstick = Yardstick.new(model, standard), rng = random.new(1)
   var draft = Draft.new(study, version, Tally.new(study.features))
-  earlier = BlindSpots.new(study.features)
-  var spots = earlier.after(version)
-  yardstick.enforce(edit draft, [], earlier, edit spots, [unimproved], edit rng)
-  expect spots.count() == earlier.after(draft.questions).count()
+  done = Progress { versions: [], spots: BlindSpots.new(study.features) }
+  var draft_spots = done.spots.after(version)
+  yardstick.enforce(edit draft, edit draft_spots, done, edit rng)
+  expect draft_spots.count() == done.spots.after(draft.questions).count()
   draft.questions
 }
 
