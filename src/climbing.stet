@@ -24,11 +24,11 @@ pub fn climb(
 
   for at in 0..revision.original.size {
     for alternative in 0..revision.original[at].size {
-      question =
-        varied(model.study, levels, revision.questions[at], alternative, edit rng) else continue
+      question = varied(model.study, levels, revision.current.questions[at], alternative, edit rng)
+        else continue
       if not revision.allows(model.study, at, question) { continue }
 
-      if outlook.try_replacing(model.worths, revision.questions[at], question) {
+      if outlook.try_replacing(model.worths, revision.current.questions[at], question) {
         revision.replace(at, question)
       }
     }

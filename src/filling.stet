@@ -4,6 +4,7 @@
 part proofs/filling
 
 import random { Rng }
+import ./asked { Asked }
 import ./budget { Budget, OutOfSteps }
 import ./pool { Pool, Vacancy }
 import ./rules { Alternative, Question }
@@ -14,12 +15,12 @@ type Attempt { chosen: Question, untried: Pool }
 
 // Follows the kept alternatives with a new one for each model, and tries those that are like their
 // models first. Returns none if no such question is fair. `asked` has the questions to pass over if
-// another can be found, with their alternatives sorted.
+// another can be found.
 pub fn fill(
   study: Study,
   kept: Question,
   models: [Alternative],
-  asked: Set<Question>,
+  asked: Asked,
   edit rng: Rng,
   edit budget: Budget,
 ) -> Question? fails OutOfSteps {
@@ -42,7 +43,7 @@ pub fn fill(
 
   var attempts: List<Attempt> = [Attempt { chosen: kept, untried: Pool.new(study.features) }]
   var question = try find_next(study, kept, models, edit attempts, edit rng, edit budget)
-  while asked.has(question.sorted()) {
+  while asked.has(question) {
     decreases budget.steps_left
 
     other = find_next(study, kept, models, edit attempts, edit rng, edit budget) catch _ { none }

@@ -11,7 +11,7 @@ fn filled(
   asked: [Question] = [],
 ) -> Question? {
   var rng = random.new(1), budget = Budget.new(steps)
-  fill(study, kept, models, Set.of(asked), edit rng, edit budget)
+  fill(study, kept, models, Asked.new(asked), edit rng, edit budget)
 }
 
 test "a question is filled exactly when it can be" (seed: Int) {

@@ -2,6 +2,7 @@
 // its made-up alternatives as it can.
 
 import random { Rng }
+import ./asked { Asked }
 import ./budget { Budget, OutOfSteps }
 import ./filling
 import ./rules { Alternative, Question }
@@ -16,7 +17,7 @@ type Mending {
   study: Study,
   question: Question,
   offer: Alternative,
-  asked: read Set<Question>,
+  asked: read Asked,
   rng: Rng,
   budget: Budget,
 }
@@ -27,12 +28,12 @@ type Mending {
 type Choice { kept: List<Alternative>, decided: Size }
 
 // Returns the question with the offer at its end, or none if no question of that size can have it.
-// It avoids those that are `asked` already, whose alternatives are sorted.
+// It avoids those that are `asked` already.
 pub fn mend(
   study: Study,
   question: Question,
   offer: Alternative,
-  asked: Set<Question>,
+  asked: Asked,
   search_limit: Int,
   seed: Int,
 ) -> Question? fails OutOfSteps {
@@ -75,7 +76,7 @@ pub fn mend_differently(
   question: Question,
   offer: Alternative,
   repeat: Question,
-  asked: Set<Question>,
+  asked: Asked,
   search_limit: Int,
   seed: Int,
 ) -> Question? {
@@ -159,7 +160,7 @@ fn Mending.find_unasked(edit self, keepable: [Alternative], count: Size) -> Ques
     if choice.kept.size >= count {
       (kept, replaced) = @split(choice.kept)
       found = @take_turn(kept, replaced, @budget.steps_left) else continue
-      if not @asked.has(found.sorted()) { return found }
+      if not @asked.has(found) { return found }
     } else if choice.kept.size + keepable.size - choice.decided >= count {
       choices.push(Choice { kept: choice.kept, decided: choice.decided + 1 })
       choices.push(Choice {

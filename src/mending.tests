@@ -4,7 +4,7 @@ import ./cases { ragged }
 import ./sampling
 
 fn mended(study: Study, question: Question, offer: Alternative) -> Question? {
-  mend(study, question, offer, Set(), 20_000_000, 1)
+  mend(study, question, offer, Asked.new([]), 20_000_000, 1)
 }
 
 test "an alternative that's the same as the offer is replaced in its place" {
@@ -24,7 +24,7 @@ test "an offer that would be plainly best gets a rival" {
 
 test "more alternatives than exist are refused without a search" {
   study = unordered([3, 3, 3])
-  expect mend(study, every_alternative(study), [1, 1, 1], Set(), 0, 1) is none
+  expect mend(study, every_alternative(study), [1, 1, 1], Asked.new([]), 0, 1) is none
 }
 
 test "a question is mended exactly when one of its size can have the offer" (seed: Int) {
@@ -113,10 +113,10 @@ test "a repeat is avoided by keeping another alternative, unless the steps run o
   question: Question = [[0, 1], [0, 2]]
   repeat: Question = [[0, 1], [1, 2], [0, 0]]
   other: Question = [[1, 2], [0, 2], [0, 0]]
-  asked = Set.of([repeat.sorted()])
+  asked = Asked.new([repeat])
   expect mend_differently(study, question, [0, 0], repeat, asked, 1000, 1) == other
   expect mend_differently(study, question, [0, 0], repeat, asked, 5, 1) is none
 
-  both = Set.of([repeat.sorted(), other.sorted()])
+  both = Asked.new([repeat, other])
   expect mend_differently(study, question, [0, 0], repeat, both, Int.max_value(), 1) is none
 }

@@ -1,5 +1,6 @@
 // Puts today's offer at the end of every question in a design.
 
+import ./asked { Asked }
 import ./design { Design, Version }
 import ./filling
 import ./mending
@@ -82,18 +83,16 @@ fn extend_version(
 
   claim if fails OfferError(error) { is_true_of(error, study, version, number, offer) }
 
-  var extended = version.map(question => question + [offer])
-  var asked = Set.of(extended.map(question => question.sorted()))
+  var extended = Asked.new(version.map(question => question + [offer]))
   for at, question in version {
-    if rules.find_fault(study, extended[at]) is none { continue }
+    if rules.find_fault(study, extended.questions[at]) is none { continue }
     if rules.is_forbidden(study, offer) { fail :forbidden }
 
-    mended = mending.mend(study, question, offer, asked, search_limit, seed: number + at) catch _ {
+    mended = mending.mend(study, question, offer, extended, search_limit, number + at) catch _ {
       fail :gave_up(number, at, search_limit)
     }
 
-    extended[at] = mended else fail :no_room(number, at)
-    asked.add(extended[at].sorted())
+    extended.replace(at, mended else fail :no_room(number, at))
   }
 
   without_needless_repeats(study, extended, version, offer, search_limit, seed: number)
@@ -104,38 +103,28 @@ fn extend_version(
 // here. So a question that finds nothing new never will.
 fn without_needless_repeats(
   study: Study,
-  take extended: Version,
+  take extended: Asked,
   original: Version,
   offer: Alternative,
   search_limit: Int,
   seed: Size,
 ) -> Version {
   proved require rules.are_fair(study, original) and rules.is_complete(study.features, offer)
-  proved require rules.are_fair(study, extended) and is_extension(study, extended, original, offer)
+  proved require rules.are_fair(study, extended.questions)
+    and is_extension(study, extended.questions, original, offer)
   proved require search_limit >= 0
   claim rules.are_fair(study, result) and is_extension(study, result, original, offer)
 
-  var copies = extended.group_by(question => question.sorted())
-  var asked = Set.of(copies.keys())
   for at, question in original {
-    if extended[at][..question.size] == question { continue }
-    if edit copies.get(extended[at].sorted()) is some(same) and same.size > 1 {
-      other = mending.mend_differently(
-        study,
-        question,
-        offer,
-        extended[at],
-        asked,
-        search_limit,
-        seed + at,
-      )
-      extended[at] = other else continue
-      asked.add(extended[at].sorted())
-      _ = same.pop()
-    }
+    mended = extended.questions[at]
+    if mended[..question.size] == question or extended.times(mended) == 1 { continue }
+
+    other =
+      mending.mend_differently(study, question, offer, mended, extended, search_limit, seed + at)
+    extended.replace(at, other else continue)
   }
 
-  extended
+  extended.questions
 }
 
 // For claims.

@@ -149,7 +149,7 @@ fn Outlook.next_stage(self, model: Model, revisions: [Revision], bar: Bar) -> St
 
   // It's much quicker to build on the last stage, so long as its prior is near enough.
   if @stages.last() is some(last) and 0.03 < last.prior / prior < 30.0 {
-    questions = revisions[revisions.size - 1].questions
+    questions = revisions[revisions.size - 1].current.questions
     return Stage.new(try last.forecast.extended(model.worths, questions, watched), last.prior, bar)
   }
 

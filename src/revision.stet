@@ -1,73 +1,56 @@
 // A version whose questions may be replaced, but never so as to make it unfair or duller.
 
-import ./checked
+import ./asked { Asked, times_asked }
 import ./design { Version }
 import ./rules { Question }
 import ./study { Feature, Study }
 
 pub type Revision {
-  pub readonly questions: Version,
+  pub readonly current: Asked,
   pub readonly original: Version,
-  // How often each question is asked, with its alternatives sorted.
-  copies: Map<Question, Int>,
   pub readonly study: ProofOnly<Study>,
 }
-  claim rules.are_fair(@study, @questions) and rules.are_fair(@study, @original)
-  claim has_same_shape(@questions, @original) and has_no_new_repeat(@questions, @original)
+  claim rules.are_fair(@study, @current.questions) and rules.are_fair(@study, @original)
+  claim has_same_shape(@current.questions, @original)
+    and has_no_new_repeat(@current.questions, @original)
   // A question is only dull where the original was.
-  claim every at, question in @questions {
+  claim every at, question in @current.questions {
     is_dull(@study.features, @original[at]) or not is_dull(@study.features, question)
-  }
-  claim every sorted: Question {
-    (@copies.get(sorted) else 0) == times_asked(@questions, sorted)
   }
 
 pub fn Revision.new(study: Study, questions: Version) -> Revision {
   proved require rules.are_fair(study, questions)
-  claim result.study == study and result.original == questions and result.questions == questions
+  claim result.study == study
+    and result.original == questions
+    and result.current.questions == questions
 
-  var copies = Map<Question, Int>()
-  for at, question in questions {
-    invariant every sorted: Question {
-      (copies.get(sorted) else 0) == times_asked(questions[..at], sorted)
-    }
-
-    checked.increment(edit copies.get_or_insert(question.sorted(), 0))
-  }
-
-  Revision { questions, original: questions, copies, study: proof_only(study) }
+  Revision { current: Asked.new(questions), original: questions, study: proof_only(study) }
 }
 
 // Whether this question may take the place of the one at that position.
 pub fn Revision.allows(self, study: Study, at: Int, question: Question) -> Bool {
-  proved require study == @study and 0 <= at < @questions.size
+  proved require study == @study and 0 <= at < @current.questions.size
   claim result == @can_take(at, question)
 
-  question.size == @questions[at].size
+  question.size == @current.questions[at].size
     and rules.find_fault(study, question) is none
     and (not has_outclassed(study.features, question)
       or has_outclassed(study.features, @original[at]))
-    and (@copies.get(question.sorted()) else 0) == 0
+    and not @current.has(question)
 }
 
 pub fn Revision.replace(edit self, at: Int, take question: Question) {
-  proved require 0 <= at < @questions.size and @can_take(at, question)
-  claim @questions == (old @questions).with_item_at(at, old question)
+  proved require 0 <= at < @current.questions.size and @can_take(at, question)
+  claim @current.questions == (old @current.questions).with_item_at(at, old question)
 
-  gone = @questions[at].sorted()
-  prove times_asked(@questions, gone) >= 1
-  edit left = @copies.get(gone) else never
-  left -= 1
-  if left == 0 { _ = @copies.swap_remove(gone) }
-  @copies[question.sorted()] = 1
-  @questions[at] = question
+  @current.replace(at, question)
 }
 
 // Returns the version as it now is.
 pub fn Revision.version(self) -> Version {
   claim rules.are_fair(@study, result) and is_no_duller(@study.features, result, @original)
 
-  @questions
+  @current.questions
 }
 
 fn has_outclassed(features: [Feature], question: Question) -> Bool {
@@ -86,11 +69,11 @@ fn has_outclassed(features: [Feature], question: Question) -> Bool {
 // For claims.
 
 pub spec fn Revision.can_take(self, at: Int, question: Question) -> Bool {
-  0 <= at < @questions.size
-    and question.size == @questions[at].size
+  0 <= at < @current.questions.size
+    and question.size == @current.questions[at].size
     and rules.is_fair(@study, question)
     and (is_dull(@study.features, @original[at]) or not is_dull(@study.features, question))
-    and times_asked(@questions, question.sorted()) == 0
+    and times_asked(@current.questions, question.sorted()) == 0
 }
 
 // It has the same shape, no more repeats of any question, and no more dull questions.
@@ -110,10 +93,6 @@ spec fn has_no_new_repeat(questions: [Question], original: [Question]) -> Bool {
   every sorted: Question {
     times_asked(questions, sorted) <= max(1, times_asked(original, sorted))
   }
-}
-
-spec fn times_asked(questions: [Question], sorted: Question) -> Int {
-  questions.count(question => question.sorted() == sorted)
 }
 
 // Whether one alternative is at least as good as another on every feature.
