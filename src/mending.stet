@@ -8,6 +8,7 @@ import ./filling
 import ./rules { Alternative, Question }
 import ./shortages
 import ./study { Study }
+import ./subsets { Walk }
 
 // A try at keeping certain alternatives gets one of this many shares of the limit, so that a hard
 // one can't use up the steps of all the others.
@@ -23,9 +24,6 @@ type Mending {
 }
   claim rules.is_fair(@study, @question) and rules.is_complete(@study.features, @offer)
   claim @budget.steps_left >= 0
-
-// The alternatives that a search has chosen to keep, of the first few that could be.
-type Choice { kept: List<Alternative>, decided: Size }
 
 // Returns the question with the offer at its end, or none if no question of that size can have it.
 // It avoids those that are `asked` already.
@@ -49,23 +47,15 @@ pub fn mend(
 
   if shortages.has_too_few_alternatives(study, question.size + 1) { return none }
 
-  var mending = Mending {
-    study,
-    question,
-    offer,
-    asked,
-    rng: random.new(seed),
-    budget: Budget.new(search_limit),
-  }
-
+  var mending = Mending.new(study, question, offer, asked, search_limit, seed)
   share = search_limit / shares
   keepable = mending.keepable()
-  if mending.try_keeping(keepable, share) is some(found) {
+  if (mending.find_keeping(keepable, share) catch _ { none }) is some(found) {
     return arranged(proof_only(study), found, question, offer)
   }
 
   // Starting from nothing settles whether it can be done at all.
-  start = try mending.fill([], search_limit)
+  start = try mending.find_keeping([], search_limit)
   arranged(proof_only(study), mending.keep_more(start, keepable, share), question, offer)
 }
 
@@ -88,18 +78,24 @@ pub fn mend_differently(
     rules.is_fair(study, mended) and is_extended(mended, question, offer)
   }
 
-  var mending = Mending {
-    study,
-    question,
-    offer,
-    asked,
-    rng: random.new(seed),
-    budget: Budget.new(search_limit),
-  }
-
+  var mending = Mending.new(study, question, offer, asked, search_limit, seed)
   keepable = mending.keepable()
   found = mending.find_unasked(keepable, count_among(keepable, repeat)) catch _ { none }
   arranged(proof_only(study), try found, question, offer)
+}
+
+fn Mending.new(
+  study: Study,
+  question: Question,
+  offer: Alternative,
+  asked: read Asked,
+  search_limit: Int,
+  seed: Int,
+) -> Mending {
+  proved require rules.is_fair(study, question) and rules.is_complete(study.features, offer)
+  proved require search_limit >= 0
+
+  Mending { study, question, offer, asked, rng: random.new(seed), budget: Budget.new(search_limit) }
 }
 
 // The made-up alternatives that could each share a question with the offer.
@@ -120,26 +116,22 @@ fn Mending.keep_more(
   proved require share >= 0 and not keepable.has(@offer) and @is_solved_by(start)
   claim @is_solved_by(result)
 
-  var best = start, choices: List<Choice> = [Choice { kept: [], decided: 0 }]
-  while choices.pop() is some(choice) {
+  var best = start, walk = Walk.new(keepable)
+  while walk.next() is some(choice) {
     decreases @budget.steps_left
-    invariant every each in choices { each.decided <= keepable.size and not each.kept.has(@offer) }
 
     @budget.spend(1) catch _ { break }
     @budget.spend_on_comparing(keepable.size, best.size) catch _ { break }
     record = count_among(keepable, best)
-    undecided = keepable.size - choice.decided
-    if undecided == 0 or choice.kept.size + undecided <= record { continue }
+    larger = walk.branch(choice, at_least: record + 1) else continue
 
-    // Keeping the next one is tried first. If that leaves no room, so would keeping still more.
-    choices.push(Choice { kept: choice.kept, decided: choice.decided + 1 })
-    kept = choice.kept + [keepable[choice.decided]]
-    if count_among(kept, best) < kept.size {
-      found = @try_keeping(kept, share) else continue
+    // If keeping these leaves no room, so would keeping still more.
+    if count_among(larger.kept, best) < larger.kept.size {
+      found = (@find_keeping(larger.kept, share) catch _ { none }) else continue
       if count_among(keepable, found) > record { best = found }
     }
 
-    choices.push(Choice { kept, decided: choice.decided + 1 })
+    walk.follow(larger)
   }
 
   best
@@ -151,22 +143,17 @@ fn Mending.find_unasked(edit self, keepable: [Alternative], count: Size) -> Ques
   proved require not keepable.has(@offer)
   claim if succeeds and result is some(found) { @is_solved_by(found) }
 
-  var choices: List<Choice> = [Choice { kept: [], decided: 0 }]
-  while choices.pop() is some(choice) {
+  var walk = Walk.new(keepable)
+  while walk.next() is some(choice) {
     decreases @budget.steps_left
-    invariant every each in choices { each.decided <= keepable.size and not each.kept.has(@offer) }
 
     @budget.spend(1)
     if choice.kept.size >= count {
       (kept, replaced) = @split(choice.kept)
-      found = @take_turn(kept, replaced, @budget.steps_left) else continue
+      found = @fill_imitating(kept, replaced, @budget.steps_left) else continue
       if not @asked.has(found) { return found }
-    } else if choice.kept.size + keepable.size - choice.decided >= count {
-      choices.push(Choice { kept: choice.kept, decided: choice.decided + 1 })
-      choices.push(Choice {
-        kept: choice.kept + [keepable[choice.decided]],
-        decided: choice.decided + 1,
-      })
+    } else if walk.branch(choice, at_least: count) is some(larger) {
+      walk.follow(larger)
     }
   }
 
@@ -177,17 +164,9 @@ fn count_among(alternatives: [Alternative], question: Question) -> Size {
   alternatives.count(alternative => question.has(alternative))
 }
 
-// Returns none if that can't be done, or not in this many steps.
-fn Mending.try_keeping(edit self, wanted: [Alternative], steps: Int) -> Question? {
-  proved require steps >= 0 and not wanted.has(@offer)
-  claim @budget.steps_left <= old @budget.steps_left
-  claim if result is some(found) { @is_solved_by(found) }
-
-  @fill(wanted, steps) catch _ { none }
-}
-
 // Looks for a fair question with the offer and the wanted alternatives, in any order.
-fn Mending.fill(edit self, wanted: [Alternative], steps: Int) -> Question? fails OutOfSteps {
+fn Mending.find_keeping(edit self, wanted: [Alternative], steps: Int) -> Question?
+    fails OutOfSteps {
   proved require steps >= 0 and not wanted.has(@offer)
   claim @budget.steps_left <= old @budget.steps_left
   claim if succeeds and result is some(found) { @is_solved_by(found) }
@@ -199,8 +178,8 @@ fn Mending.fill(edit self, wanted: [Alternative], steps: Int) -> Question? fails
 
   // Alternatives like the replaced ones do the least harm to the design's balance. But where space
   // is tight, those like the offer leave the most room for each other.
-  @take_turn(kept, replaced, steps / 10) catch _ {
-    @take_turn(kept, List.filled(replaced.size, @offer), steps)
+  @fill_imitating(kept, replaced, steps / 10) catch _ {
+    @fill_imitating(kept, List.filled(replaced.size, @offer), steps)
   }
 }
 
@@ -216,7 +195,8 @@ fn Mending.split(self, wanted: [Alternative]) -> (Question, Question) {
   (kept, @question.filter(alternative => not wanted.has(alternative)))
 }
 
-fn Mending.take_turn(edit self, kept: Question, models: [Alternative], steps: Int) -> Question?
+// One search for a new alternative like each model, which may take this many of the steps left.
+fn Mending.fill_imitating(edit self, kept: Question, models: [Alternative], steps: Int) -> Question?
     fails OutOfSteps {
   proved require rules.are_complete(@study.features, kept) and rules.has_no_repeat(kept)
   proved require rules.are_complete(@study.features, models) and steps >= 0
@@ -230,13 +210,13 @@ fn Mending.take_turn(edit self, kept: Question, models: [Alternative], steps: In
   }
 
   allowance = min(steps, @budget.steps_left)
-  var turn = Budget.new(allowance)
-  found = filling.fill(@study, kept, models, @asked, edit @rng, edit turn) catch e {
+  var own_budget = Budget.new(allowance)
+  found = filling.fill(@study, kept, models, @asked, edit @rng, edit own_budget) catch e {
     @budget.spend(allowance)
     fail e
   }
 
-  @budget.spend(allowance - turn.steps_left)
+  @budget.spend(allowance - own_budget.steps_left)
   found
 }
 
