@@ -1,9 +1,12 @@
-// The studies and designs that several modules' tests share.
+// The studies, designs and forecasts that several modules' tests share.
 
 import random { Rng }
+import ./coverage
 import ./design { Design, Version }
 import ./drawing { Plan }
+import ./forecast { Forecast }
 import ./guesses { Guess }
+import ./precision { Model }
 import ./rules { Question }
 import ./sampling
 import ./samples { tiny_inputs, unordered }
@@ -127,4 +130,12 @@ pub fn ragged(edit rng: Rng) -> Design {
 
     return Design.review(study, versions)
   }
+}
+
+// A fresh forecast for one version, in which every level is unknown and every comparison is
+// watched.
+pub fn forecast_of(model: Model, version: Version, prior: F64 = 0.001) -> Forecast {
+  levels = model.study.features.map(feature => List.filled_by(feature.levels.size, level => level))
+  Forecast.new(model, [version], coverage.all_but_baselines(levels), model.pairs, prior)
+    else panic("it has an inverse")
 }

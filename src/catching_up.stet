@@ -93,7 +93,7 @@ fn judge(edit draft: Draft, kept: Version, forecast: Forecast, goal: Goal, exces
 
   cost = try draft.cost_within(cost_limit(goal, excess))
   removed = changed.map(at => kept[at])
-  change = try forecast.replacing_all(goal.worths, removed, changed.map(at => draft.questions[at]))
+  change = try forecast.replacing(goal.worths, removed, changed.map(at => draft.questions[at]))
 
   // It has to lower the excess, or else leave it as it is at no cost.
   is_no_worse = (excess_of(change.variances, goal.ceiling), cost) <= (excess, Cost {})

@@ -1,18 +1,10 @@
 import random
-import ./coverage
-import ./outlook
+import ./cases { forecast_of }
 import ./precision { Model }
 import ./recount
 import ./samples { possible_study, unordered }
 import ./study { Study }
 import ./tally { Tally }
-
-fn forecast_for(study: Study, version: Version) -> Forecast {
-  model = Model.new(study, [])
-  levels = study.features.map(feature => List.filled_by(feature.levels.size, level => level))
-  outlook.forecast_of(model, [version], coverage.all_but_baselines(levels), model.pairs, 0.001)
-    else panic("it has an inverse")
-}
 
 // Returns the version that catching up makes, and checks the forecast that it keeps.
 fn caught_up(
@@ -22,15 +14,15 @@ fn caught_up(
   allows_blemishes: Bool,
   seed: Int,
 ) -> Version {
-  var rng = random.new(seed), forecast = forecast_for(study, version)
+  model = Model.new(study, [])
+  var rng = random.new(seed), forecast = forecast_of(model, version)
   var draft = Draft.new(study, version, Tally.new(study.features))
-  worths = Model.new(study, []).worths
   earlier_spots = BlindSpots.new(study.features)
   lenders: List<Version> = [version]
   max_spots = earlier_spots.after(version).count()
-  goal = Goal { ceiling, allows_blemishes, worths, lenders, earlier_spots, max_spots }
+  goal = Goal { ceiling, allows_blemishes, worths: model.worths, lenders, earlier_spots, max_spots }
   catch_up(edit draft, edit forecast, goal, edit rng)
-  for at, fresh in forecast_for(study, draft.questions).variances {
+  for at, fresh in forecast_of(model, draft.questions).variances {
     expect forecast.variances[at].is_near(fresh, fresh * 1e-6)
   }
 
@@ -38,7 +30,7 @@ fn caught_up(
 }
 
 fn largest_variance(study: Study, version: Version) -> F64 {
-  forecast_for(study, version).variances.max() else panic("no comparisons")
+  forecast_of(Model.new(study, []), version).variances.max() else panic("no comparisons")
 }
 
 // The two features only part company in the last question.
@@ -94,11 +86,12 @@ test "catching up never adds to the excess, the blemishes or the blind spots" (s
   var rng = random.new(seed)
   possible = possible_study(edit rng)
   study = possible.study()
+  model = Model.new(study, [])
   version = possible.random_version(rng.between(1, 3), edit rng)
-  variances = forecast_for(study, version).variances
+  variances = forecast_of(model, version).variances
   ceiling = variances[rng.below(variances.size)]
   after = caught_up(study, version, ceiling, false, seed)
-  expect excess_of(forecast_for(study, after).variances, ceiling)
+  expect excess_of(forecast_of(model, after).variances, ceiling)
     <= excess_of(variances, ceiling) * 1.000_001 + 1e-6
   expect recount.blemishes(study.features, after) <= recount.blemishes(study.features, version)
 

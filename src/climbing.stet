@@ -28,7 +28,7 @@ pub fn climb(
         else continue
       if not revision.allows(model.study, at, question) { continue }
 
-      if outlook.try_replacing(model.worths, revision.current.questions[at], question) {
+      if outlook.try_replacing(model.worths, revision.current.questions[at..at + 1], [question]) {
         revision.replace(at, question)
       }
     }

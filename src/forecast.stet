@@ -1,9 +1,11 @@
-// Says quickly how replacing one question would change a design's variances. Its numbers are rough,
-// so they only steer a search, and are never reported.
+// Says quickly how replacing or adding questions would change a design's variances. Its numbers are
+// rough, so they only steer a search, and are never reported.
 
 import ./comparisons { Pair }
-import ./covariance { Covariance }
+import ./covariance { Information }
+import ./design { Version }
 import ./guesses { Worths }
+import ./precision { Model }
 import ./rules { Question }
 import ./study { Feature, Setting }
 
@@ -28,19 +30,26 @@ pub type Forecast {
 // Takes `scale` times the outer product of `direction` from the covariance.
 data Step { direction: List<F64>, scale: F64 }
 
-// What replacing a question would do.
+// What replacing some questions would do.
 pub type Change { steps: List<Step>, pub readonly variances: List<F64> }
 
+// For one respondent to each version. Each unknown starts with `prior` information, so that there's
+// a forecast whatever is confounded. Returns none if some unknown is still measured too weakly.
 pub fn Forecast.new(
-  features: [Feature],
-  covariance: Covariance,
+  model: Model,
+  versions: [Version],
   unknowns: [Setting],
   pairs: [Pair],
-) -> Forecast {
-  proved require covariance.features == features
-  proved require every setting in unknowns { study.is_setting_of(features, setting) }
-  proved require every pair in pairs { comparisons.is_pair_of(features, pair) }
-  claim result.features == features
+  prior: F64,
+) -> Forecast? {
+  proved require design.are_all_fair(model.study, versions)
+  proved require every setting in unknowns { study.is_setting_of(model.study.features, setting) }
+  proved require every pair in pairs { comparisons.is_pair_of(model.study.features, pair) }
+  claim if result is some(forecast) { forecast.features == model.study.features }
+
+  features = model.study.features
+  information = Information.new(features, model.worths, unknowns, versions, versions.size, prior)
+  covariance = try information.covariance()
 
   size = unknowns.size + 1
   var slots = features.map(feature => List.filled(feature.levels.size, 0))
@@ -63,30 +72,13 @@ pub fn Forecast.new(
 }
 
 // Returns none if rounding has left no sense in the result.
-pub fn Forecast.replacing(self, worths: Worths, removed: Question, added: Question) -> Change? {
-  proved require guesses.fits(worths, @features)
-  proved require rules.are_complete(@features, removed) and rules.are_complete(@features, added)
-  claim if result is some(change) { @can_apply(change) }
-
-  // The new question comes first, since the others may not measure everything by themselves.
-  var steps = List<Step>()
-  if not @push_steps(edit steps, worths, added, 1.0) { return none }
-  if not @push_steps(edit steps, worths, removed, -1.0) { return none }
-  @change_by(steps)
-}
-
-// The same, for several questions at once.
-pub fn Forecast.replacing_all(
-  self,
-  worths: Worths,
-  removed: [Question],
-  added: [Question],
-) -> Change? {
+pub fn Forecast.replacing(self, worths: Worths, removed: [Question], added: [Question]) -> Change? {
   proved require guesses.fits(worths, @features)
   proved require rules.are_well_formed(@features, removed)
     and rules.are_well_formed(@features, added)
   claim if result is some(change) { @can_apply(change) }
 
+  // The new questions come first, since the others may not measure everything by themselves.
   var steps = List<Step>()
   for question in added {
     if not @push_steps(edit steps, worths, question, 1.0) { return none }
@@ -95,13 +87,6 @@ pub fn Forecast.replacing_all(
   for question in removed {
     if not @push_steps(edit steps, worths, question, -1.0) { return none }
   }
-
-  @change_by(steps)
-}
-
-fn Forecast.change_by(self, take steps: List<Step>) -> Change? {
-  proved require every step in steps { step.direction.size == @rows.size }
-  claim if result is some(change) { @can_apply(change) }
 
   var variances = copy @variances
   for step in steps {

@@ -3,7 +3,6 @@
 
 import ./bars { Bar }
 import ./comparisons { Pair }
-import ./covariance { Information }
 import ./coverage
 import ./design { Version }
 import ./forecast { Change, Forecast }
@@ -63,7 +62,7 @@ pub fn Outlook.new(
   claim if result is some(outlook) { outlook.features == model.study.features }
 
   unknowns = coverage.all_but_baselines(levels)
-  whole = try forecast_of(model, versions, unknowns, watched, prior_for(largest))
+  whole = try Forecast.new(model, versions, unknowns, watched, prior_for(largest))
   whole_score = score_of(whole.variances, focus).ln()
   Outlook {
     whole,
@@ -104,11 +103,12 @@ pub fn Outlook.turn_to(edit self, at: Size, model: Model, revisions: [Revision],
 pub fn Outlook.try_replacing(
   edit self,
   worths: Worths,
-  removed: Question,
-  added: Question,
+  removed: [Question],
+  added: [Question],
 ) -> Bool {
   proved require guesses.fits(worths, @features)
-  proved require rules.are_complete(@features, removed) and rules.are_complete(@features, added)
+  proved require rules.are_well_formed(@features, removed)
+    and rules.are_well_formed(@features, added)
   claim @features == old @features
 
   whole = @whole.replacing(worths, removed, added) else return false
@@ -154,7 +154,7 @@ fn Outlook.next_stage(self, model: Model, revisions: [Revision], bar: Bar) -> St
   }
 
   versions = revisions.map(revision => revision.version())
-  Stage.new(try forecast_of(model, versions, @unknowns, watched, prior), prior, bar)
+  Stage.new(try Forecast.new(model, versions, @unknowns, watched, prior), prior, bar)
 }
 
 // The prior makes a forecast a shade low, so a tie with the bar is under the ceiling. However high
@@ -190,23 +190,6 @@ fn reach_of(versions: [Version], unknown_count: Int) -> Int {
 // the forecast's rounding would swamp it.
 fn prior_for(largest_error: F64) -> F64 {
   (1e-7 / (largest_error * largest_error)).clamp(1e-12, 1e-3)
-}
-
-pub fn forecast_of(
-  model: Model,
-  versions: [Version],
-  unknowns: [Setting],
-  watched: [Pair],
-  prior: F64,
-) -> Forecast? {
-  proved require design.are_all_fair(model.study, versions)
-  proved require every setting in unknowns { study.is_setting_of(model.study.features, setting) }
-  proved require every pair in watched { comparisons.is_pair_of(model.study.features, pair) }
-  claim if result is some(forecast) { forecast.features == model.study.features }
-
-  features = model.study.features
-  information = Information.new(features, model.worths, unknowns, versions, versions.size, prior)
-  Forecast.new(features, try information.covariance(), unknowns, watched)
 }
 
 // Stands in for the largest variance, which no one change can lower once several share it. This is

@@ -18,7 +18,7 @@ fn accepts(
     outlook.turn_to(turn, model, revisions, early_bars(model, original))
   }
 
-  outlook.try_replacing(model.worths, removed, added)
+  outlook.try_replacing(model.worths, [removed], [added])
 }
 
 test "the score is near the largest variance, and nearer with more focus" {

@@ -13,7 +13,6 @@ import ./design { Version }
 import ./draft { Draft }
 import ./forecast { Forecast }
 import ./guesses
-import ./outlook
 import ./precision { Model }
 import ./rules
 import ./safeguard { max_error_ratio }
@@ -140,8 +139,8 @@ fn Yardstick.forecasts_after(
   }
 
   Forecasts {
-    unimproved: try outlook.forecast_of(@model, @unimproved[..at + 1], @unknowns, watched, prior),
-    drawn: try outlook.forecast_of(@model, finished + [latest], @unknowns, watched, prior),
+    unimproved: try Forecast.new(@model, @unimproved[..at + 1], @unknowns, watched, prior),
+    drawn: try Forecast.new(@model, finished + [latest], @unknowns, watched, prior),
   }
 }
 
