@@ -5,16 +5,20 @@ import ./src/cases { apartment_plan, apartments, brands, guess }
 import ./src/samples { Possible, lopsided_study, possible_study, study_of, tree_study, tiny_inputs }
 
 // An alternative as a respondent sees it: a (feature, level) for each feature.
-type Offer = List<(Text, Text)>
+type NamedAlternative = List<(Text, Text)>
 
-fn offer_of(features: [Feature], alternative: Alternative) -> Offer {
+fn named(features: [Feature], alternative: Alternative) -> NamedAlternative {
   List.filled_by(features.size, at => (features[at].name, features[at].levels[alternative[at]]))
 }
 
-fn has_advantage(features: [Feature], offer: Offer, other: Offer) -> Bool {
+fn has_advantage(
+  features: [Feature],
+  alternative: NamedAlternative,
+  other: NamedAlternative,
+) -> Bool {
   features.any(feature => {
     ranking = if feature.order == :worst_first { feature.levels.reversed() } else { feature.levels }
-    own = ranking.find_where(level => offer.has((feature.name, level))) else panic("no level")
+    own = ranking.find_where(level => alternative.has((feature.name, level))) else panic("no level")
     others = ranking.find_where(level => other.has((feature.name, level))) else panic("no level")
     if feature.order == :unordered { own != others } else { own < others }
   })
@@ -22,27 +26,30 @@ fn has_advantage(features: [Feature], offer: Offer, other: Offer) -> Bool {
 
 fn check_design(drawn: Design, features: [Feature], forbidden: [List<(Text, Text)>], plan: Plan) {
   varied = features.filter(feature => feature.levels.size > 1)
-  var shown = List<Offer>()
+  var shown = List<NamedAlternative>()
   for question in drawn.versions.flat_map(version => version) {
-    offers = question.map(alternative => offer_of(features, alternative))
-    shown.extend(offers)
-    expect Set.of(offers).size == plan.alternatives
-    for offer in offers {
-      expect not forbidden.any(combination => combination.all(level => offer.has(level)))
-      rivals = offers.count(other => has_advantage(features, other, offer))
+    alternatives = question.map(levels => named(features, levels))
+    shown.extend(alternatives)
+    expect Set.of(alternatives).size == plan.alternatives
+    for alternative in alternatives {
+      expect not forbidden.any(combination => combination.all(level => alternative.has(level)))
+      rivals = alternatives.count(other => has_advantage(features, other, alternative))
       expect rivals >= 1
-      if varied.all(feature => feature.order != :unordered) { expect rivals == offers.size - 1 }
+      if varied.all(feature => feature.order != :unordered) {
+        expect rivals == alternatives.size - 1
+      }
     }
   }
 
   expect shown.size == plan.versions * plan.questions * plan.alternatives
   for f, first in features {
     for i, first_level in first.levels {
-      having = shown.filter(offer => offer.has((first.name, first_level)))
+      having = shown.filter(alternative => alternative.has((first.name, first_level)))
       expect drawn.level_counts[f][i] == having.size
       for g, second in features {
-        expect drawn.pair_counts[f][g][i]
-          == second.levels.map(level => having.count(offer => offer.has((second.name, level))))
+        expect drawn.pair_counts[f][g][i] == second.levels.map(
+          level => having.count(alternative => alternative.has((second.name, level)))
+        )
       }
     }
   }
@@ -275,7 +282,7 @@ test "any design that's given an offer ends each question with it, and keeps the
 
   // The fair question that the study was built around has room for any of its own alternatives.
   levels = possible.question[0]
-  var offer = offer_of(features, levels)
+  var offer = named(features, levels)
   rng.shuffle(edit offer)
   offered = add_offer(drawn, offer) catch e {
     expect plan.alternatives == 2 and e is OfferError(:no_room(0, 0))

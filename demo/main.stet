@@ -1,5 +1,5 @@
-// Draws a survey about apartments, and prints its first version a report and the respondents that
-// it needs.
+// Draws a survey about apartments. It prints the first version, the number of respondents that the
+// survey needs, and a report on its levels.
 
 import choices { Design, Feature, Guess, Plan, Study }
 import unicode

@@ -7,7 +7,8 @@ import ./design { Version }
 import ./draft { Cost, Draft }
 import ./forecast { Change, Forecast }
 import ./guesses { Worths }
-import ./rules { Question }
+import ./rules
+import ./study
 import ./swaps
 
 // How many swaps to try for each cell. A plan's `effort` has no say, since a low one mustn't be an
@@ -129,7 +130,7 @@ fn borrow(edit draft: Draft, lenders: [Version], edit rng: Rng) {
 // For claims.
 
 spec fn suits(goal: Goal, draft: Draft) -> Bool {
-  guesses.fits(goal.worths, draft.study.features)
+  study.is_level_table(goal.worths, draft.study.features)
     and goal.earlier_spots.features == draft.study.features
     and goal.lenders.size > 0
     and can_lend(goal.lenders, draft)

@@ -41,7 +41,7 @@ pub fn Information.new(
   respondents: Int,
   prior: F64 = 0.0,
 ) -> Information {
-  proved require guesses.fits(worths, features) and respondents >= 0
+  proved require study.is_level_table(worths, features) and respondents >= 0
   proved require every setting in unknowns { study.is_setting_of(features, setting) }
   proved require every version in versions { rules.are_well_formed(features, version) }
   claim result.features == features
@@ -72,7 +72,7 @@ pub fn Information.with_answers(
   version: Version,
   respondents: F64,
 ) -> Information {
-  proved require features == @features and guesses.fits(worths, features)
+  proved require features == @features and study.is_level_table(worths, features)
   proved require rules.are_well_formed(features, version)
   claim result.features == features
 
@@ -147,7 +147,8 @@ fn add_question(
   question: Question,
   respondents: F64,
 ) {
-  proved require are_slots(slots, features, information.size) and guesses.fits(worths, features)
+  proved require are_slots(slots, features, information.size)
+    and study.is_level_table(worths, features)
   proved require rules.are_complete(features, question)
   claim information.size == old information.size
 
@@ -176,7 +177,7 @@ fn add_question(
 // The slots of the levels that only the first alternative has, with 1, and only the second,
 // with -1.
 fn difference(features: [Feature], slots: Slots, first: [Int], second: [Int]) -> List<(Int, Int)> {
-  proved require guesses.fits(slots, features)
+  proved require study.is_level_table(slots, features)
   proved require rules.is_complete(features, first) and rules.is_complete(features, second)
   claim every (slot, _) in result {
     any own in slots { own.has(slot) }
@@ -193,7 +194,7 @@ fn difference(features: [Feature], slots: Slots, first: [Int], second: [Int]) ->
 }
 
 spec fn are_slots(slots: Slots, features: [Feature], size: Int) -> Bool {
-  guesses.fits(slots, features) and every own in slots {
+  study.is_level_table(slots, features) and every own in slots {
     every slot in own {
       if slot is some(row) { 0 <= row < size }
     }
@@ -209,7 +210,7 @@ pub spec fn once_each(
   versions: [Version],
 ) -> Information? {
   require features.size <= Size.max_items() and unknowns.size <= Size.max_items()
-  require guesses.fits(worths, features)
+  require study.is_level_table(worths, features)
   require every setting in unknowns { study.is_setting_of(features, setting) }
   require every version in versions { rules.are_well_formed(features, version) }
 

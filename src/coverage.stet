@@ -3,7 +3,6 @@
 
 import ./blind_spots { BlindSpots }
 import ./comparisons { Pair }
-import ./guesses
 import ./rules { Question }
 import ./study { Feature, Setting }
 
@@ -16,7 +15,7 @@ pub type Coverage {
   pub readonly unknowns: List<Setting>,
   pub readonly features: ProofOnly<List<Feature>>,
 }
-  claim guesses.fits(@groups, @features)
+  claim study.is_level_table(@groups, @features)
   claim every setting in @unknowns { study.is_setting_of(@features, setting) }
 
 pub fn Coverage.new(features: [Feature], questions: [Question]) -> Coverage {

@@ -27,7 +27,7 @@ pub fn search(study: Study, size: Int, step_limit: Int) -> Finding fails OutOfSt
   // Each set is tried just once, with its alternatives in dictionary order.
   loop {
     decreases budget.steps_left
-    invariant every each_one in chosen { rules.is_offer(study, each_one) }
+    invariant every each_one in chosen { rules.may_be_shown(study, each_one) }
     invariant if is_any_allowed {
       rules.has_allowed_alternative(study)
     } else {
@@ -90,7 +90,7 @@ fn advance(study: Study, edit alternative: Alternative, edit budget: Budget) -> 
     }
 
     invariant every other: Alternative {
-      if rules.is_offer(study, other) and is_after(other, old alternative) {
+      if rules.may_be_shown(study, other) and is_after(other, old alternative) {
         is_from(other, alternative)
           and (other[..alternative.size] != alternative or other[alternative.size] >= level)
       }

@@ -13,40 +13,40 @@ import ./study { Study }
 // The start of a question, and the alternatives that haven't been tried after it.
 type Attempt { chosen: Question, untried: Pool }
 
-// Follows the kept alternatives with a new one for each model, and tries those that are like their
-// models first. Returns none if no such question is fair. `asked` has the questions to pass over if
-// another can be found.
+// Follows the kept alternatives with a new one for each of the `ideals`, and tries those that are
+// most like their ideals first. Returns none if no such question is fair. `asked` has the questions
+// to pass over if another can be found.
 pub fn fill(
   study: Study,
   kept: Question,
-  models: [Alternative],
+  ideals: [Alternative],
   asked: Asked,
   edit rng: Rng,
   edit budget: Budget,
 ) -> Question? fails OutOfSteps {
   proved require rules.are_complete(study.features, kept) and rules.has_no_repeat(kept)
-  proved require rules.are_complete(study.features, models)
+  proved require rules.are_complete(study.features, ideals)
   claim budget.is_within(old budget)
   claim if succeeds and result is some(question) {
-    is_filling(study, kept, kept.size + models.size, question)
+    is_filling(study, kept, kept.size + ideals.size, question)
   }
 
-  claim if succeeds and result is none { not can_fill(study, kept, kept.size + models.size) }
+  claim if succeeds and result is none { not can_fill(study, kept, kept.size + ideals.size) }
 
   // The search only looks for a rival in the last place, so it would be slow to find there's none.
-  if models.size > 1 {
-    proof fillings_have_rivals(study, kept, kept.size + models.size)
+  if ideals.size > 1 {
+    proof fillings_have_rivals(study, kept, kept.size + ideals.size)
     var fresh = Pool.new(study.features)
-    vacancy = Vacancy { chosen: kept, needs_rival: true, model: models[0] }
+    vacancy = Vacancy { chosen: kept, needs_rival: true, ideal: ideals[0] }
     if fresh.take_next(study, vacancy, edit rng, edit budget) is none { return none }
   }
 
   var attempts: List<Attempt> = [Attempt { chosen: kept, untried: Pool.new(study.features) }]
-  var question = try find_next(study, kept, models, edit attempts, edit rng, edit budget)
+  var question = try find_next(study, kept, ideals, edit attempts, edit rng, edit budget)
   while asked.has(question) {
     decreases budget.steps_left
 
-    other = find_next(study, kept, models, edit attempts, edit rng, edit budget) catch _ { none }
+    other = find_next(study, kept, ideals, edit attempts, edit rng, edit budget) catch _ { none }
     question = other else break
   }
 
@@ -57,15 +57,15 @@ pub fn fill(
 fn find_next(
   study: Study,
   kept: Question,
-  models: [Alternative],
+  ideals: [Alternative],
   edit attempts: List<Attempt>,
   edit rng: Rng,
   edit budget: Budget,
 ) -> Question? fails OutOfSteps {
-  spec size = kept.size + models.size
+  spec size = kept.size + ideals.size
 
-  proved require are_attempts_at(study, kept, kept.size + models.size, attempts)
-  proved require rules.are_complete(study.features, models)
+  proved require are_attempts_at(study, kept, kept.size + ideals.size, attempts)
+  proved require rules.are_complete(study.features, ideals)
   claim budget.is_within(old budget)
   claim if succeeds and result is some(question) {
     is_filling(study, kept, size, question)
@@ -89,7 +89,7 @@ fn find_next(
     budget.spend(1)
     chosen = attempt.chosen
     at = chosen.size - kept.size
-    if at == models.size {
+    if at == ideals.size {
       if rules.find_fault(study, chosen) is none { return chosen }
       budget.spend_on_comparing(chosen.size, chosen.size)
       proof unfair_attempts_lead_nowhere(study, attempt)
@@ -98,7 +98,7 @@ fn find_next(
 
     proof the_rest_are_untried(study, size, attempt)
     var untried = attempt.untried
-    vacancy = Vacancy { chosen, needs_rival: at == models.size - 1, model: models[at] }
+    vacancy = Vacancy { chosen, needs_rival: at == ideals.size - 1, ideal: ideals[at] }
     next = untried.take_next(study, vacancy, edit rng, edit budget) else continue
 
     // The questions that have it are tried first, and then those that don't.

@@ -6,12 +6,12 @@ import ./samples {
 fn filled(
   study: Study,
   kept: Question,
-  models: [Alternative],
+  ideals: [Alternative],
   steps: Int,
   asked: [Question] = [],
 ) -> Question? {
   var rng = random.new(1), budget = Budget.new(steps)
-  fill(study, kept, models, Asked.new(asked), edit rng, edit budget)
+  fill(study, kept, ideals, Asked.new(asked), edit rng, edit budget)
 }
 
 test "a question is filled exactly when it can be" (seed: Int) {
@@ -20,9 +20,9 @@ test "a question is filled exactly when it can be" (seed: Int) {
   tiny = Study.new(features, forbidden)
   all = every_alternative(tiny)
   kept = rng.sample(all, min(all.size, rng.between(1, 2)))
-  models = List.filled_by(rng.between(0, 3), _ => all[rng.below(all.size)])
-  size = kept.size + models.size
-  if filled(tiny, kept, models, Int.max_value()) is some(question) {
+  ideals = List.filled_by(rng.between(0, 3), _ => all[rng.below(all.size)])
+  size = kept.size + ideals.size
+  if filled(tiny, kept, ideals, Int.max_value()) is some(question) {
     expect question.size == size and question[..kept.size] == kept
     expect rules.find_fault(tiny, question) is none
   } else {
@@ -34,8 +34,8 @@ test "a possible question of up to eight features is filled from one alternative
   var rng = random.new(seed)
   possible = possible_study(edit rng)
   first = possible.question[0]
-  models = List.filled(possible.question.size - 1, first)
-  expect filled(possible.study(), [first], models, 20_000_000) is not none
+  ideals = List.filled(possible.question.size - 1, first)
+  expect filled(possible.study(), [first], ideals, 20_000_000) is not none
 }
 
 test "an alternative that's plainly best in any company is noticed at once" {

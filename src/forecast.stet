@@ -20,7 +20,7 @@ pub type Forecast {
   pub readonly features: ProofOnly<List<Feature>>,
 }
   claim every row in @rows { row.size == @rows.size }
-  claim guesses.fits(@slots, @features)
+  claim study.is_level_table(@slots, @features)
   claim every own in @slots {
     every slot in own { 0 <= slot < @rows.size }
   }
@@ -73,7 +73,7 @@ pub fn Forecast.new(
 
 // Returns none if rounding has left no sense in the result.
 pub fn Forecast.replacing(self, worths: Worths, removed: [Question], added: [Question]) -> Change? {
-  proved require guesses.fits(worths, @features)
+  proved require study.is_level_table(worths, @features)
   proved require rules.are_well_formed(@features, removed)
     and rules.are_well_formed(@features, added)
   claim if result is some(change) { @can_apply(change) }
@@ -109,7 +109,8 @@ pub fn Forecast.apply(edit self, change: Change) {
 // The forecast for these pairs, once these questions are asked too. Returns none if rounding has
 // left no sense in it.
 pub fn Forecast.extended(self, worths: Worths, questions: [Question], pairs: [Pair]) -> Forecast? {
-  proved require guesses.fits(worths, @features) and rules.are_well_formed(@features, questions)
+  proved require study.is_level_table(worths, @features)
+    and rules.are_well_formed(@features, questions)
   proved require every pair in pairs { comparisons.is_pair_of(@features, pair) }
   claim if result is some(longer) { longer.features == @features }
 
@@ -149,7 +150,7 @@ fn Forecast.push_steps(
   question: Question,
   sign: F64,
 ) -> Bool {
-  proved require guesses.fits(worths, @features) and rules.are_complete(@features, question)
+  proved require study.is_level_table(worths, @features) and rules.are_complete(@features, question)
   proved require every step in steps { step.direction.size == @rows.size }
   claim every step in steps { step.direction.size == @rows.size }
 

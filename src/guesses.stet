@@ -34,7 +34,7 @@ pub type Worths = List<List<F64>>
 pub fn worths_of(features: [Feature], guesses: [Guess]) -> Worths fails BadGuess {
   proved require study.are_valid_features(features)
   claim succeeds == are_valid_guesses(features, guesses)
-  claim if succeeds { fits(result, features) }
+  claim if succeeds { study.is_level_table(result, features) }
 
   // Each feature gets the guess that names it, and is worth 0 if none does.
   claim if succeeds {
@@ -105,12 +105,6 @@ pub fn relative_chances(worths: Worths, question: [Alternative]) -> List<F64> {
 }
 
 // For claims.
-
-// Whether there's an entry for each level of each feature.
-pub spec fn fits<T: Exact>(entries: [List<T>], features: [Feature]) -> Bool {
-  entries.size == features.size
-    and every at, feature in features { entries[at].size == feature.levels.size }
-}
 
 pub spec fn are_valid_guesses(features: [Feature], guesses: [Guess]) -> Bool {
   guesses.all_distinct(guess => guess.feature) and every guess in guesses {

@@ -195,23 +195,23 @@ fn Mending.split(self, wanted: [Alternative]) -> (Question, Question) {
   (kept, @question.filter(alternative => not wanted.has(alternative)))
 }
 
-// One search for a new alternative like each model, which may take this many of the steps left.
-fn Mending.fill_imitating(edit self, kept: Question, models: [Alternative], steps: Int) -> Question?
+// One search for a new alternative like each ideal, which may take this many of the steps left.
+fn Mending.fill_imitating(edit self, kept: Question, ideals: [Alternative], steps: Int) -> Question?
     fails OutOfSteps {
   proved require rules.are_complete(@study.features, kept) and rules.has_no_repeat(kept)
-  proved require rules.are_complete(@study.features, models) and steps >= 0
+  proved require rules.are_complete(@study.features, ideals) and steps >= 0
   claim @budget.steps_left <= old @budget.steps_left
   claim if succeeds and result is some(found) {
-    filling.is_filling(@study, kept, kept.size + models.size, found)
+    filling.is_filling(@study, kept, kept.size + ideals.size, found)
   }
 
   claim if succeeds and result is none {
-    not filling.can_fill(@study, kept, kept.size + models.size)
+    not filling.can_fill(@study, kept, kept.size + ideals.size)
   }
 
   allowance = min(steps, @budget.steps_left)
   var own_budget = Budget.new(allowance)
-  found = filling.fill(@study, kept, models, @asked, edit @rng, edit own_budget) catch e {
+  found = filling.fill(@study, kept, ideals, @asked, edit @rng, edit own_budget) catch e {
     @budget.spend(allowance)
     fail e
   }

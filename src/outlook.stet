@@ -106,7 +106,7 @@ pub fn Outlook.try_replacing(
   removed: [Question],
   added: [Question],
 ) -> Bool {
-  proved require guesses.fits(worths, @features)
+  proved require study.is_level_table(worths, @features)
   proved require rules.are_well_formed(@features, removed)
     and rules.are_well_formed(@features, added)
   claim @features == old @features

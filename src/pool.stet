@@ -17,7 +17,7 @@ pub data Vacancy {
   // Whether it also has to stop any of those from being plainly best.
   needs_rival: Bool,
   // What it should be like, as far as that's easy.
-  model: [Int],
+  ideal: [Int],
 }
 
 pub fn Pool.new(features: [Feature]) -> Pool {
@@ -41,12 +41,12 @@ pub fn Pool.take_next(
   edit rng: Rng,
   edit budget: Budget,
 ) -> Alternative? fails OutOfSteps {
-  proved require @features == study.features and vacancy.model.size == study.features.size
+  proved require @features == study.features and vacancy.ideal.size == study.features.size
   proved require rules.are_complete(study.features, vacancy.chosen)
   claim @features == study.features
   claim budget.is_within(old budget)
   claim if succeeds and result is some(next) {
-    rules.is_offer(study, next) and not vacancy.chosen.has(next)
+    rules.may_be_shown(study, next) and not vacancy.chosen.has(next)
   }
 
   // No other alternative that suits it is lost.
@@ -68,7 +68,7 @@ pub fn Pool.take_next(
 
     budget.spend(study.features.size)
     budget.spend_on_comparing(1, vacancy.chosen.size)
-    next = regions.nearest(region, vacancy.model)
+    next = regions.nearest(region, vacancy.ideal)
     unsuitable = find_unsuitable(study, vacancy, next)
 
     // Otherwise it would always be the same feature that gives way.
@@ -130,7 +130,7 @@ pub spec fn Pool.has(self, alternative: [Int]) -> Bool {
 }
 
 pub spec fn suits(study: Study, chosen: [Alternative], needs_rival: Bool, next: [Int]) -> Bool {
-  rules.is_offer(study, next)
+  rules.may_be_shown(study, next)
     and (every other in chosen { rules.are_compatible(study.features, next, other) })
     and (not needs_rival or every best in chosen {
       not rules.is_as_good(study.features, best, next)

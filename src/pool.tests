@@ -14,7 +14,7 @@ test "a pool hands out each alternative that suits a vacancy once, and no other"
   tiny = Study.new(features, forbidden)
   all = every_alternative(tiny)
   chosen = rng.sample(all, min(all.size, rng.between(1, 3)))
-  vacancy = Vacancy { chosen, needs_rival: each(false, true), model: all[rng.below(all.size)] }
+  vacancy = Vacancy { chosen, needs_rival: each(false, true), ideal: all[rng.below(all.size)] }
   suitable = all.filter(next => {
     has_best = chosen.any(best => {
       (chosen + [next]).all(other => rules.outclasses(features, best, other))
@@ -27,12 +27,12 @@ test "a pool hands out each alternative that suits a vacancy once, and no other"
 
   taken = drain(tiny, vacancy, Int.max_value())
   expect taken.sorted() == suitable
-  if suitable.has(vacancy.model) { expect taken[0] == vacancy.model }
+  if suitable.has(vacancy.ideal) { expect taken[0] == vacancy.ideal }
 }
 
 test "a trillion alternatives that are outclassed or forbidden are ruled out in two tries" {
   best_allowed = List.filled(19, 0) + [1]
-  vacancy = Vacancy { chosen: [best_allowed], needs_rival: false, model: [2; 20] }
+  vacancy = Vacancy { chosen: [best_allowed], needs_rival: false, ideal: [2; 20] }
   large = ordered([4; 20], [[("t", "0")]])
   expect drain(large, vacancy, 40).is_empty()
   expect drain(large, vacancy, 39) fails OutOfSteps {}

@@ -46,7 +46,7 @@ pub type Model {
   pub readonly worths: Worths,
 }
   claim every pair in @pairs { comparisons.is_pair_of(@study.features, pair) }
-  claim guesses.fits(@worths, @study.features)
+  claim study.is_level_table(@worths, @study.features)
 
 pub fn Model.new(study: Study, given: [Guess]) -> Model fails BadGuess {
   claim succeeds == guesses.are_valid_guesses(study.features, given)

@@ -69,12 +69,12 @@ pub fn having(features: [Feature], combination: [Setting]) -> Region {
 
 fn all_levels(feature: Feature) -> Span { Span { first: 0, last: feature.levels.size - 1 } }
 
-// The region's alternative that's most like the model.
-pub fn nearest(region: [Span], model: [Int]) -> Alternative {
-  proved require model.size == region.size and every span in region { span.first <= span.last }
+// The region's alternative that's most like the ideal.
+pub fn nearest(region: [Span], ideal: [Int]) -> Alternative {
+  proved require ideal.size == region.size and every span in region { span.first <= span.last }
   claim holds(region, result)
 
-  List.filled_by(region.size, at => model[at].clamp(region[at].first, region[at].last))
+  List.filled_by(region.size, at => ideal[at].clamp(region[at].first, region[at].last))
 }
 
 // Cuts what's left of a region into pieces that don't overlap, at most two for each feature.

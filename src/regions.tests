@@ -36,6 +36,6 @@ test "each alternative around a hole ends up in exactly one piece" (seed: Int) {
   }
 }
 
-test "the nearest alternative only differs from its model where it has to" {
+test "the nearest alternative only differs from its ideal where it has to" {
   expect nearest([Span { first: 2, last: 4 }; 3], [0, 3, 9]) == [2, 3, 4]
 }

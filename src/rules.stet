@@ -137,7 +137,7 @@ pub spec fn has_fair_question(study: Study, size: Int) -> Bool {
 }
 
 pub spec fn has_allowed_alternative(study: Study) -> Bool {
-  any alternative: Alternative { is_offer(study, alternative) }
+  any alternative: Alternative { may_be_shown(study, alternative) }
 }
 
 // Whether each level of some feature is forbidden by a combination of just that level.
@@ -162,7 +162,7 @@ pub spec fn alternative_count(features: [Feature]) -> Int {
 }
 
 // Whether the alternative may be shown at all.
-pub spec fn is_offer(study: Study, alternative: [Int]) -> Bool {
+pub spec fn may_be_shown(study: Study, alternative: [Int]) -> Bool {
   is_complete(study.features, alternative) and is_allowed(study, alternative)
 }
 

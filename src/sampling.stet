@@ -134,7 +134,7 @@ fn random_alternative(
   proved require has_each_feature(study, sequence)
   claim has_each_feature(study, sequence)
   claim if succeeds { 0 <= budget.steps_left < old budget.steps_left }
-  claim if succeeds and result is some(drawn) { rules.is_offer(study, drawn) }
+  claim if succeeds and result is some(drawn) { rules.may_be_shown(study, drawn) }
 
   var alternative = List.filled(study.features.size, no_level)
   for turn in 0..sequence.size {

@@ -11,7 +11,7 @@ pub fn has_no_level_left(study: Study) -> Bool {
   claim if result { not rules.has_allowed_alternative(study) }
 
   prove every alternative: Alternative {
-    if rules.is_offer(study, alternative) {
+    if rules.may_be_shown(study, alternative) {
       every at, level in alternative { not rules.forbids_level(study, at, level) }
     }
   }

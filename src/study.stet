@@ -167,3 +167,9 @@ spec fn is_named(features: [Feature], settings: [Setting], names: [(Text, Text)]
       and feature.levels.get(setting.level) == names[at].1
   }
 }
+
+// Whether there's an entry for each level of each feature.
+pub spec fn is_level_table<T: Exact>(entries: [List<T>], features: [Feature]) -> Bool {
+  entries.size == features.size
+    and every at, feature in features { entries[at].size == feature.levels.size }
+}

@@ -27,7 +27,7 @@ pub fn try_swap(edit draft: Draft, edit rng: Rng) {
     0 => redraw(edit draft, cell.question, edit rng)
     1..=24 => {
       draft.set(cell, rng.below(draft.study.features[feature].levels.size))
-      mend(edit draft, cell, edit rng)
+      change_tied_features(edit draft, cell, edit rng)
     }
     25..=49 => {
       neighbor = Cell { ..cell, alternative: rng.below(draft.question_size) }
@@ -50,13 +50,13 @@ fn exchange(edit draft: Draft, first: Cell, second: Cell, edit rng: Rng) {
   first_level = draft.level_at(first)
   draft.set(first, draft.level_at(second))
   draft.set(second, first_level)
-  mend(edit draft, first, edit rng)
-  mend(edit draft, second, edit rng)
+  change_tied_features(edit draft, first, edit rng)
+  change_tied_features(edit draft, second, edit rng)
 }
 
 // Forbidden combinations can tie features together, so that none can change alone. So if a cell's
 // new level completes one, this tries changing the other features in it.
-fn mend(edit draft: Draft, changed: Cell, edit rng: Rng) {
+fn change_tied_features(edit draft: Draft, changed: Cell, edit rng: Rng) {
   proved require draft.has_cell(changed)
 
   for _ in draft.study.features {

@@ -70,17 +70,17 @@ fn tied_study() -> Study {
 
 test "an exchange takes a tied feature along, in both alternatives" {
   study = tied_study()
-  var rng = random.new(1), mended = 0
+  var rng = random.new(1), successes = 0
   var draft = Draft.new(study, [[[0, 0, 0], [1, 1, 1]]], Tally.new(study.features))
   first = Cell { question: 0, alternative: 0, feature: 0 }
   for _ in 0..100 {
     exchange(edit draft, first, Cell { ..first, alternative: 1 }, edit rng)
-    if draft.questions == [[[1, 1, 0], [0, 0, 1]]] { mended += 1 }
+    if draft.questions == [[[1, 1, 0], [0, 0, 1]]] { successes += 1 }
     draft.undo()
   }
 
-  // Each alternative gets three tries at an even chance, so both are mended 77% of the time.
-  expect mended >= 60
+  // Each alternative gets three tries at an even chance, so both are allowed 77% of the time.
+  expect successes >= 60
 }
 
 test "some swaps replace a whole question" {

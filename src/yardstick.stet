@@ -12,7 +12,6 @@ import ./coverage
 import ./design { Version }
 import ./draft { Draft }
 import ./forecast { Forecast }
-import ./guesses
 import ./precision { Model }
 import ./rules
 import ./safeguard { max_error_ratio }
@@ -153,7 +152,7 @@ fn Yardstick.measured_pairs(self) -> List<Pair> {
     @unimproved_spots.first_peers(at, features[at].levels.size)
   })
 
-  prove guesses.fits(peers, features)
+  prove study.is_level_table(peers, features)
   @model.pairs.filter(pair => peers[pair.feature][pair.earlier] == peers[pair.feature][pair.later])
 }
 

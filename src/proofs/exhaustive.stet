@@ -19,13 +19,15 @@ spec fn is_after(alternative: [Int], other: [Int]) -> Bool {
 
 // Whether `next` is allowed, and no allowed alternative comes between the two.
 spec fn is_next(study: Study, last: [Int], next: [Int]) -> Bool {
-  rules.is_offer(study, next) and every other: Alternative {
-    if rules.is_offer(study, other) and is_after(other, last) { is_from(other, next) }
+  rules.may_be_shown(study, next) and every other: Alternative {
+    if rules.may_be_shown(study, other) and is_after(other, last) { is_from(other, next) }
   }
 }
 
 spec fn is_last(study: Study, last: [Int]) -> Bool {
-  every other: Alternative { not (rules.is_offer(study, other) and is_after(other, last)) }
+  every other: Alternative {
+    not (rules.may_be_shown(study, other) and is_after(other, last))
+  }
 }
 
 // Whether the question has the first `depth` chosen alternatives, and its others are yet to be
