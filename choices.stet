@@ -14,7 +14,6 @@ pub module
 must only panic explicitly
 
 import ./src/bars
-import ./src/blind_spots
 import ./src/checked
 import ./src/comparisons
 import ./src/counts
@@ -67,7 +66,7 @@ pub type OfferError = offering.OfferError
 // Draws the questionnaires that the plan asks for.
 pub fn draw(study: Study, plan: Plan) -> Design fails DrawError {
   claim terminates
-  claim never panics except [checked.too_large, blind_spots.BlindSpots.own_levels]
+  claim never panics except [checked.too_large]
 
   // The design is for this study, and has as many versions, questions and alternatives as planned.
   claim if succeeds {
@@ -135,7 +134,7 @@ pub fn standard_errors(
   guesses: [Guess] = [],
 ) -> List<StandardError> fails BadGuess | PrecisionError {
   claim terminates
-  claim never panics except [blind_spots.BlindSpots.own_levels]
+  claim never panics
 
   claim (fails :too_few_respondents) == (respondents < 1)
   claim if respondents >= 1 {
@@ -160,7 +159,7 @@ pub fn standard_errors(
 pub fn respondents_needed(design: Design, target: F64, guesses: [Guess] = []) -> Int
     fails BadGuess | PrecisionError {
   claim terminates
-  claim never panics except [blind_spots.BlindSpots.own_levels]
+  claim never panics
 
   claim (fails :bad_target) == not target > 0.0
 
@@ -186,7 +185,7 @@ pub fn respondents_needed(design: Design, target: F64, guesses: [Guess] = []) ->
 pub fn sharpen(design: Design, seed: Int, guesses: [Guess] = [], effort: Int = 200) -> Design
     fails BadGuess | PrecisionError {
   claim terminates
-  claim never panics except [checked.too_large, blind_spots.BlindSpots.own_levels]
+  claim never panics
 
   claim (fails :negative_effort) == (effort < 0)
   claim if succeeds and effort == 0 { result.versions == design.versions }

@@ -16,9 +16,19 @@ type Residue = Int where 0 <= it < prime
 // A change to each level's worth, indexed by [feature][level].
 type Shift = List<List<Residue>>
 
-// Every blind spot is a mix of these. Each changes some level that none of the others does.
-pub type BlindSpots { shifts: List<Shift>, pub readonly features: ProofOnly<List<Feature>> }
-  claim every shift in @shifts { is_shift_of(@features, shift) }
+pub type BlindSpots {
+  // Every blind spot is a mix of these.
+  shifts: List<Shift>,
+  // For each shift, a level that it changes by exactly 1, and that none of the others changes.
+  anchors: ProofOnly<List<Setting>>,
+  pub readonly features: ProofOnly<List<Feature>>,
+}
+  claim every shift in @shifts { study.is_level_table(shift, @features) }
+  claim @anchors.size == @shifts.size
+  claim every anchor in @anchors { study.is_setting_of(@features, anchor) }
+  claim every at, shift in @shifts {
+    every owner, anchor in @anchors { shift[anchor.feature][anchor.level] == Int(at == owner) }
+  }
 
 // With no questions, nothing is known.
 pub fn BlindSpots.new(features: [Feature]) -> BlindSpots {
@@ -35,7 +45,13 @@ pub fn BlindSpots.with_baselines(features: [Feature], baselines: [Int]) -> Blind
 
   var settings = List<Setting>()
   for at, feature in features {
+    invariant settings.all_distinct(setting => setting)
+    invariant every setting in settings { setting.feature < at }
+
     for level in 0..feature.levels.size {
+      invariant settings.all_distinct(setting => setting)
+      invariant every setting in settings { (setting.feature, setting.level) < (at, level) }
+
       if level != baselines[at] { settings.push(Setting { feature: at, level }) }
     }
   }
@@ -46,6 +62,7 @@ pub fn BlindSpots.with_baselines(features: [Feature], baselines: [Int]) -> Blind
 // Only these levels' worths are unknown.
 pub fn BlindSpots.of_levels(features: [Feature], settings: [Setting]) -> BlindSpots {
   proved require every setting in settings { study.is_setting_of(features, setting) }
+  proved require settings.all_distinct(setting => setting)
   claim result.features == features
 
   no_change: Shift = features.map(feature => List<Residue>.filled(feature.levels.size, 0))
@@ -56,7 +73,7 @@ pub fn BlindSpots.of_levels(features: [Feature], settings: [Setting]) -> BlindSp
     shifts.push(shift)
   }
 
-  BlindSpots { shifts, features: proof_only(features) }
+  BlindSpots { shifts, anchors: proof_only(settings), features: proof_only(features) }
 }
 
 // How many independent blind spots there are.
@@ -89,18 +106,13 @@ fn BlindSpots.compare(edit self, first: [Int], second: [Int]) {
 
   at = @shifts.find_where(shift => gap(shift, first, second) != 0) else return
   revealed = @shifts.swap_remove(at)
-  revealed_gap = gap(revealed, first, second)
+  @anchors = proof_only(@anchors.with_item_at(at, @anchors[@shifts.size])[..@shifts.size])
+  scale = inverse(gap(revealed, first, second))
 
+  // Each of the rest loses enough of it to close its own gap, which leaves every anchor as it is.
   for edit shift in @shifts {
     own_gap = gap(shift, first, second)
-    if own_gap == 0 { continue }
-
-    for feature, changes in revealed {
-      for level, change in changes {
-        edit own = shift[feature][level]
-        own = subtract(multiply(own, revealed_gap), multiply(change, own_gap))
-      }
-    }
+    if own_gap != 0 { take_away(edit shift, revealed, multiply(own_gap, scale)) }
   }
 }
 
@@ -134,19 +146,73 @@ pub fn BlindSpots.levels(self) -> List<List<Setting>> {
   })
 }
 
-// For each independent blind spot, a level that no other one changes. If these levels' worths were
-// known, no blind spot would be left.
+// For each independent blind spot, the first level that no other one changes. If these levels'
+// worths were known, no blind spot would be left.
 pub fn BlindSpots.own_levels(self) -> List<Setting> {
-  levels = @levels()
-  var counts = Map<Setting, Int>()
-  for settings in levels {
-    for setting in settings { counts.increment(setting) }
+  claim never panics
+
+  if @shifts.is_empty() { return [] }
+
+  changers = @changer_counts()
+  var own = List<Setting>()
+  for at, shift in @shifts {
+    own.push(first_own_level(shift, changers, proof_only(@anchors[at])))
   }
 
-  levels.map(settings => {
-    settings.first_where(setting => counts.get(setting) == 1)
-      else panic("each blind spot has a level of its own")
+  own
+}
+
+// By [feature][level], how many shifts change the level.
+fn BlindSpots.changer_counts(self) -> List<List<Int>> {
+  proved require @shifts.size > 0
+  claim study.is_level_table(result, @features)
+  claim every anchor in @anchors { result[anchor.feature][anchor.level] == 1 }
+
+  shape = @shifts[0]
+  List.filled_by(shape.size, feature => {
+    List.filled_by(shape[feature].size, level => @shifts.count(shift => shift[feature][level] != 0))
   })
+}
+
+// `changers` says how many shifts change each level. The anchor shows that there's one to be found.
+fn first_own_level(shift: Shift, changers: [List<Int>], anchor: ProofOnly<Setting>) -> Setting {
+  proved require changers.size == shift.size
+    and every at, changes in shift { changers[at].size == changes.size }
+  proved require anchor.feature < shift.size and anchor.level < shift[anchor.feature].size
+  proved require shift[anchor.feature][anchor.level] == 1
+    and changers[anchor.feature][anchor.level] == 1
+
+  for feature, changes in shift {
+    invariant feature <= anchor.feature
+
+    for level, change in changes {
+      invariant feature < anchor.feature or level <= anchor.level
+
+      if change != 0 and changers[feature][level] == 1 { return Setting { feature, level } }
+    }
+  }
+
+  never
+}
+
+// Subtracts a multiple of another shift.
+fn take_away(edit shift: Shift, other: Shift, multiple: Residue) {
+  proved require shift.size == other.size
+    and every at, changes in other { shift[at].size == changes.size }
+  claim shift.size == other.size and every at, changes in other { shift[at].size == changes.size }
+  claim every feature, changes in other {
+    every level, change in changes {
+      if change == 0 { shift[feature][level] == (old shift)[feature][level] }
+    }
+  }
+
+  for feature, changes in other {
+    for level, change in changes {
+      if change == 0 { continue }
+      edit own = shift[feature][level]
+      own = subtract(own, multiply(change, multiple))
+    }
+  }
 }
 
 // How much a shift changes the difference between two alternatives' totals.
@@ -170,7 +236,19 @@ fn subtract(a: Residue, b: Residue) -> Residue {
 
 fn multiply(a: Residue, b: Residue) -> Residue { Int(i128(a) * i128(b) % prime) }
 
-spec fn is_shift_of(features: [Feature], shift: Shift) -> Bool {
-  shift.size == features.size
-    and every at, changes in shift { changes.size == features[at].levels.size }
+// What a number other than 0 has to be multiplied by to make 1. In Euclid's algorithm, each
+// remainder is the number times its factor, and the remainders get down to 1 because the modulus is
+// prime.
+fn inverse(number: Residue) -> Residue {
+  var earlier = prime, remainder: Int = number
+  var earlier_factor: Residue = 0, factor: Residue = 1
+  while remainder > 1 {
+    decreases remainder
+
+    quotient = earlier / remainder
+    (earlier, remainder) = (remainder, earlier % remainder)
+    (earlier_factor, factor) = (factor, subtract(earlier_factor, multiply(quotient, factor)))
+  }
+
+  factor
 }

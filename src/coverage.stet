@@ -49,6 +49,7 @@ pub fn Coverage.measures(self, pair: Pair) -> Bool {
 pub fn shown_levels(features: [Feature], questions: [Question]) -> List<List<Int>> {
   proved require rules.are_well_formed(features, questions)
   claim are_levels_of(features, result)
+  claim every own in result { own.all_distinct(level => level) }
 
   List.filled_by(features.size, feature => {
     var is_shown = List.filled(features[feature].levels.size, false)
@@ -71,9 +72,22 @@ pub fn all_but_baselines(levels: [List<Int>]) -> List<Setting> {
     setting.feature < levels.size and levels[setting.feature].has(setting.level)
   }
 
+  spec has_no_repeat = every own in levels { own.all_distinct(level => level) }
+  claim if has_no_repeat { result.all_distinct(setting => setting) }
+
   var settings = List<Setting>()
   for feature, own in levels {
-    for at in 1..own.size { settings.push(Setting { feature, level: own[at] }) }
+    invariant if has_no_repeat { settings.all_distinct(setting => setting) }
+    invariant every setting in settings { setting.feature < feature }
+
+    for at in 1..own.size {
+      invariant if has_no_repeat { settings.all_distinct(setting => setting) }
+      invariant every setting in settings {
+        setting.feature < feature or (setting.feature == feature and own[..at].has(setting.level))
+      }
+
+      settings.push(Setting { feature, level: own[at] })
+    }
   }
 
   settings
