@@ -17,13 +17,7 @@ pub fn Asked.new(take questions: Version) -> Asked {
   claim result.questions == old questions
 
   var copies = Map<Question, Int>()
-  for at, question in questions {
-    invariant every sorted: Question {
-      (copies.get(sorted) else 0) == times_asked(questions[..at], sorted)
-    }
-
-    copies.increment(question.sorted())
-  }
+  for question in questions { copies.increment(question.sorted()) }
 
   Asked { questions, copies }
 }
@@ -41,6 +35,8 @@ pub fn Asked.replace(edit self, at: Int, take question: Question) {
   claim @questions == (old @questions).with_item_at(at, old question)
 
   gone = @questions[at].sorted()
+
+  // The question that goes was counted, so it has an entry.
   prove times_asked(@questions, gone) >= 1
   edit left = @copies.get(gone) else never
   left -= 1

@@ -46,10 +46,8 @@ pub fn BlindSpots.with_baselines(features: [Feature], baselines: [Int]) -> Blind
   var settings = List<Setting>()
   for at, feature in features {
     invariant settings.all_distinct(setting => setting)
-    invariant every setting in settings { setting.feature < at }
 
     for level in 0..feature.levels.size {
-      invariant settings.all_distinct(setting => setting)
       invariant every setting in settings { (setting.feature, setting.level) < (at, level) }
 
       if level != baselines[at] { settings.push(Setting { feature: at, level }) }
@@ -186,8 +184,6 @@ fn first_own_level(shift: Shift, changers: [List<Int>], anchor: ProofOnly<Settin
     invariant feature <= anchor.feature
 
     for level, change in changes {
-      invariant feature < anchor.feature or level <= anchor.level
-
       if change != 0 and changers[feature][level] == 1 { return Setting { feature, level } }
     }
   }

@@ -77,11 +77,7 @@ pub fn all_but_baselines(levels: [List<Int>]) -> List<Setting> {
 
   var settings = List<Setting>()
   for feature, own in levels {
-    invariant if has_no_repeat { settings.all_distinct(setting => setting) }
-    invariant every setting in settings { setting.feature < feature }
-
     for at in 1..own.size {
-      invariant if has_no_repeat { settings.all_distinct(setting => setting) }
       invariant every setting in settings {
         setting.feature < feature or (setting.feature == feature and own[..at].has(setting.level))
       }

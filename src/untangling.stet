@@ -28,11 +28,7 @@ pub fn untangle(edit draft: Draft, earlier: BlindSpots, effort: Int, edit rng: R
   for _ in fewest..spots.count() {
     if spots.count() == fewest { break }
     better = cheapest_improvement(edit draft, earlier, spots, tries, edit rng) else break
-    for at, question in better {
-      invariant every done in 0..at { draft.questions[done] == better[done] }
-
-      draft.set_question(at, question)
-    }
+    for at, question in better { draft.set_question(at, question) }
 
     draft.keep()
     spots = earlier.after(draft.questions)

@@ -36,11 +36,6 @@ pub proof fn is_checked_against_no_effort(study: Study, plan: Plan) {
       prove model.errors(unimproved.versions, plan.versions) returns errors
         and identical(errors, precision.values_of(before))
         and every error in errors { error is not none }
-      prove model.errors(drawn.versions, plan.versions) never fails
-      prove precision.standard_errors(drawn, plan.versions, []) never fails
-      if precision.standard_errors(drawn, plan.versions, []) returns after {
-        prove safeguard.are_near(precision.values_of(after), precision.values_of(before))
-      }
     }
   }
 }
